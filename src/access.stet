@@ -1,11 +1,12 @@
 // Who is calling, and which rows they may reach. A statement takes each table from one of these
 // functions, so a handler can't forget whose rows they are.
 
+import error
 import json { Json }
 import keys
 import sql { Row }
 import server/auth
-import server/http { Staff }
+import server/http { SignedIn, Staff }
 import server/tables
 
 // ## Accounts
@@ -48,4 +49,14 @@ pub fn sign_in(request: http.SignInRequest, admin_token: keys.Key) -> auth.SignI
 // The admin's own account is left out, so that no stored token can stand in for the setting.
 pub fn managed_accounts(admin: Admin) -> sql.Writable<Accounts, sql.Everyone> {
   Accounts.whole().for_staff(admin).where("role <> 'admin'")
+}
+
+pub fn own_account(caller: SignedIn<Text>) -> sql.Rows<Accounts> {
+  Accounts.readable(caller.owner())
+}
+
+// Coordinators need everyone's name to make matches. Mentors and young people get 403.
+pub fn directory(caller: SignedIn<Text>) -> sql.Rows<Accounts> {
+  if caller.role < Int(Role.coordinator) { fail error.forbidden() }
+  Accounts.whole().shared().read_only()
 }

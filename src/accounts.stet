@@ -1,13 +1,32 @@
 // The admin adds accounts, and hands out their tokens.
 import json { Json }
 import sql { Row }
-import server/db { Tx }
-import server/http { Created }
+import server/auth
+import server/db { Page, Tx }
+import server/http { Created, SignedIn }
+import server/owned
 import server/row
 import server/verbs { Verbs }
 import ./access { Admin, Role }
 
-pub fn add_routes(edit router: http.Router<Text>) { router.change("POST /accounts", add_account) }
+pub fn add_routes(edit router: http.Router<Text>) {
+  router.read("GET /me", show_own_account)
+  router.read("GET /accounts", list_accounts)
+  router.change("POST /accounts", add_account)
+
+  // A token is never stored, so a retry can't be sent the same one. It gets a new one.
+  router.change("POST /accounts/:id/token", replace_token, key: :ignored)
+}
+
+data Account is Json, Row { id: Int, name: Text, role: Role }
+
+fn show_own_account(caller: SignedIn<Text>) -> Account {
+  row.required(db.one<Account>("select id, name, role from {access.own_account(caller)}"))
+}
+
+fn list_accounts(caller: SignedIn<Text>, paging: owned.Wanted<100>) -> Page<Account> {
+  db.page<Account>(access.directory(caller), "id", paging.page())
+}
 
 type Name = Text where 1 <= it.char_count() <= 100
 type GivenRole = Role where it != :admin, "can't be admin"
@@ -20,4 +39,13 @@ fn add_account(admin: Admin, edit tx: Tx, new: NewAccount) -> Created<Added> {
     insert into {access.managed_accounts(admin)} (name, role) values ({new.name}, {new.role})
     returning id
     """)))
+}
+
+// The account's last token stops working.
+fn replace_token(admin: Admin, edit tx: Tx, id: Int) -> http.Response {
+  token = auth.new_token()
+  tx.must_change(
+    "update {access.managed_accounts(admin)} set token_hash = {token.hash} where id = {id}"
+  )
+  http.json_with_token(201, "token", token)
 }
