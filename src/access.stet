@@ -6,8 +6,10 @@ import json { Json }
 import keys
 import sql { Row }
 import server/auth
+import server/db { Tx }
 import server/http { SignedIn, Staff }
 import server/tables
+import server/verbs
 
 // ## Accounts
 
@@ -59,4 +61,88 @@ pub fn own_account(caller: SignedIn<Text>) -> sql.Rows<Accounts> {
 pub fn directory(caller: SignedIn<Text>) -> sql.Rows<Accounts> {
   if caller.role < Int(Role.coordinator) { fail error.forbidden() }
   Accounts.whole().shared().read_only()
+}
+
+fn account_id(caller: SignedIn<Text>) -> Int {
+  caller.id.to_int() else panic("sign_in only gives out the ids of accounts")
+}
+
+// Anyone whose role is coordinator, whichever notebooks they oversee.
+pub check Coordinator { pub readonly caller: SignedIn<Text> }
+
+pub Coordinator is verbs.Caller<Text> {
+  checks = ["coordinator"]
+  fn admit(take by: SignedIn<Text>, _: (), edit _tx: verbs.NoDatabase) -> Coordinator {
+    if by.role != Int(Role.coordinator) { fail error.forbidden() }
+    Coordinator { caller: by }
+  }
+}
+
+pub fn Coordinator.id(self) -> Int { account_id(@caller) }
+
+// ## Notebooks
+
+// Each match has one notebook, and this row stands for both.
+pub data Notebook is Row {
+  id: Int,
+  mentor_id: Int,
+  young_person_id: Int,
+  coordinator_id: Int,
+  started_at: Moment,
+  ended_at: Moment?,
+}
+
+pub Notebook is Json { writes_null = true }
+
+Notebook is tables.Shared {
+  name = "notebook"
+  fixed = ["mentor_id", "young_person_id"]
+}
+
+fn notebooks_with(id: Int) -> sql.Writable<Notebook, sql.Everyone> {
+  Notebook.rows().where_any(["mentor_id = {id}", "young_person_id = {id}", "coordinator_id = {id}"])
+}
+
+pub fn own_notebooks(caller: SignedIn<Text>) -> sql.Rows<Notebook> {
+  notebooks_with(account_id(caller)).read_only()
+}
+
+pub fn overseen_notebooks(coordinator: Coordinator) -> sql.Writable<Notebook, sql.Everyone> {
+  Notebook.rows().restrict_to("coordinator_id = {coordinator.id()}")
+}
+
+pub data InNotebook { notebook_id: Int }
+
+// One of the three people of the notebook in the path. To anyone else, it doesn't exist.
+pub check Reader { pub readonly notebook: Notebook }
+
+pub Reader is verbs.Caller<Text> {
+  checks = ["in_notebook"]
+  may_write = false
+  fn admit(take by: SignedIn<Text>, path: InNotebook, edit tx: Tx) -> Reader {
+    Reader { notebook: error.found(tx.find<Notebook>(own_notebooks(by), path.notebook_id)) }
+  }
+}
+
+// A Reader who holds the notebook's lock until the commit. Rows in a notebook can only be written
+// through one, so its changes take turns, and what each has checked is still true when it commits.
+pub check Writer { pub readonly reader: Reader }
+
+pub Writer is verbs.Caller<Text> {
+  checks = ["in_notebook"]
+  fn admit(take by: SignedIn<Text>, path: InNotebook, edit tx: Tx) -> Writer {
+    rows = notebooks_with(account_id(by))
+    found = tx.one<Notebook>("select * from {rows} where id = {path.notebook_id} for update")
+    Writer { reader: Reader { notebook: error.found(found) } }
+  }
+}
+
+pub fn locked_notebook(writer: Writer) -> sql.Writable<Notebook, sql.Everyone> {
+  Notebook.rows().where("id = {writer.reader.notebook.id}")
+}
+
+pub fn people_of(reader: Reader) -> sql.Rows<Accounts> {
+  notebook = reader.notebook
+  ids = [notebook.mentor_id, notebook.young_person_id, notebook.coordinator_id]
+  Accounts.whole().shared().where("id = any({ids[..]})").read_only()
 }

@@ -18,7 +18,7 @@ pub fn add_routes(edit router: http.Router<Text>) {
   router.change("POST /accounts/:id/token", replace_token, key: :ignored)
 }
 
-data Account is Json, Row { id: Int, name: Text, role: Role }
+pub data Account is Json, Row { id: Int, name: Text, role: Role }
 
 fn show_own_account(caller: SignedIn<Text>) -> Account {
   row.required(db.one<Account>("select id, name, role from {access.own_account(caller)}"))
@@ -32,7 +32,9 @@ type Name = Text where 1 <= it.char_count() <= 100
 type GivenRole = Role where it != :admin, "can't be admin"
 
 data NewAccount is Json { name: Name, role: GivenRole }
-data Added is Json, Row { id: Int }
+
+// A change's reply is stored for a retry, so it has the new row's id and none of its words.
+pub data Added is Json, Row { id: Int }
 
 fn add_account(admin: Admin, edit tx: Tx, new: NewAccount) -> Created<Added> {
   Created(row.required(tx.execute_one<Added>("""

@@ -21,5 +21,22 @@ pub Migrations is db.Schema {
         insert into account (name, role) values ('admin', 'admin')
         """,
     ),
+    db.step(
+      "create_notebook",
+      """
+        create table notebook (
+          id bigserial primary key,
+          mentor_id bigint not null references account,
+          young_person_id bigint not null references account,
+          coordinator_id bigint not null references account,
+          started_at timestamptz not null default now(),
+          ended_at timestamptz);
+        create index notebook_by_mentor on notebook (mentor_id, id);
+        create index notebook_by_young_person on notebook (young_person_id, id);
+        create index notebook_by_coordinator on notebook (coordinator_id, id);
+        create unique index matched_once on notebook (mentor_id, young_person_id)
+          where ended_at is null
+        """,
+    ),
   ]
 }

@@ -11,9 +11,11 @@ import server/http
 import ./access { Role }
 import ./accounts
 import ./database
+import ./notebooks
 
 fn add_routes(edit router: http.Router<Text>) {
   accounts.add_routes(edit router)
+  notebooks.add_routes(edit router)
   router.health("/healthz", () => true)
 }
 
@@ -32,9 +34,9 @@ pub fn main() {
   // Check the settings first, since a migration can't be undone.
   http_config.validate(host)
 
-  // Transactions behave as if they ran one at a time, across all copies of the server. So what a
-  // handler has checked is still true when it commits.
-  var opened = db.open_from_settings(db.all_serializable())
+  // A notebook's changes take turns by its lock (see access.Writer), and not by being serializable.
+  // So once a hold has been confirmed, no removal that began earlier can still miss it.
+  var opened = db.open_from_settings(db.all_read_committed())
   opened.migrate<database.Migrations>()
 
   cores.each(config.core_count(port), _ => {

@@ -32,3 +32,47 @@ pub fn add_person(name: Str, role: Str) -> Person {
   id = add_account(admin(), name, role).int_at("id")
   Person { id, client: with_token(name, admin().post("/accounts/{id}/token", "").text_at("token")) }
 }
+
+pub fn start_match(coordinator: Person, mentor: Person, young_person: Person) -> Reply {
+  body = json.object().put("mentor_id", mentor.id).put("young_person_id", young_person.id)
+  coordinator.client.post("/notebooks", body.finish())
+}
+
+// One person's view of one notebook.
+pub data Seat { person: Person, notebook_id: Int }
+
+pub fn Seat.path(self, rest: Str) -> Text { "/notebooks/{@notebook_id}{rest}" }
+pub fn Seat.get(self, rest: Str) -> Reply { @person.client.get(@path(rest)) }
+
+pub fn Seat.post(self, rest: Str, body: Str = "") -> Reply {
+  @person.client.post(@path(rest), body)
+}
+
+pub fn Seat.end_match(self) { expect @post("/end").status() == 204 }
+
+pub data Trio { coordinator: Seat, mentor: Seat, young: Seat }
+
+pub fn matched(coordinator: Person, mentor: Person, young_person: Person) -> Trio {
+  notebook_id = start_match(coordinator, mentor, young_person).int_at("id")
+  Trio {
+    coordinator: Seat { person: coordinator, notebook_id },
+    mentor: Seat { person: mentor, notebook_id },
+    young: Seat { person: young_person, notebook_id },
+  }
+}
+
+pub fn new_trio(name: Str = "first") -> Trio {
+  matched(
+    add_person("{name} coordinator", "coordinator"),
+    add_person("{name} mentor", "mentor"),
+    add_person("{name} young person", "young_person"),
+  )
+}
+
+// Runs a scene on a new match, and gives it the coordinator, the mentor and the young person.
+pub fn with_match(scene: fn(Seat, Seat, Seat)) {
+  with_server(() => {
+    trio = new_trio()
+    scene(trio.coordinator, trio.mentor, trio.young)
+  })
+}

@@ -1,0 +1,51 @@
+// A coordinator matches a mentor with a young person, which opens their notebook.
+import error
+import json { Json }
+import server/db { Page, Tx }
+import server/http { Created, SignedIn }
+import server/owned
+import server/verbs { Verbs }
+import ./access { Coordinator, Notebook, Reader, Role, Writer }
+import ./accounts { Account, Added }
+
+pub fn add_routes(edit router: http.Router<Text>) {
+  router.change("POST /notebooks", start_match)
+  router.read("GET /notebooks", list_notebooks)
+  router.query("GET /notebooks/:notebook_id", show_notebook)
+  router.query("GET /notebooks/:notebook_id/people", list_people)
+  router.change("POST /notebooks/:notebook_id/end", end_match)
+}
+
+data NewMatch is Json { mentor_id: Int, young_person_id: Int }
+
+fn start_match(coordinator: Coordinator, edit tx: Tx, new: NewMatch) -> Created<Added> {
+  check_role(edit tx, coordinator.caller, "mentor_id", new.mentor_id, :mentor)
+  check_role(edit tx, coordinator.caller, "young_person_id", new.young_person_id, :young_person)
+
+  added = tx.execute_one<Added>("""
+    insert into {access.overseen_notebooks(coordinator)} (mentor_id, young_person_id, coordinator_id)
+    values ({new.mentor_id}, {new.young_person_id}, {coordinator.id()})
+    on conflict do nothing returning id
+    """)
+  Created(added else fail error.conflict("They're already matched.", code: "already_matched"))
+}
+
+fn check_role(edit tx: Tx, caller: SignedIn<Text>, field: Str, id: Int, role: Role) {
+  found = tx.find<Account>(access.directory(caller).where("role = {role}"), id)
+  _ = error.check_field(field, found, "has to be an account with that role")
+}
+
+fn list_notebooks(caller: SignedIn<Text>, paging: owned.Wanted<100>) -> Page<Notebook> {
+  db.page<Notebook>(access.own_notebooks(caller), "id", paging.page())
+}
+
+fn show_notebook(reader: Reader, edit _tx: Tx) -> Notebook { reader.notebook }
+
+fn list_people(reader: Reader, edit tx: Tx, paging: owned.Wanted<100>) -> Page<Account> {
+  tx.page<Account>(access.people_of(reader), "id", paging.page())
+}
+
+// Any of the three may end a match. That takes nothing away from anyone.
+fn end_match(writer: Writer, edit tx: Tx) {
+  tx.execute("update {access.locked_notebook(writer)} set ended_at = now() where ended_at is null")
+}
