@@ -1,0 +1,157 @@
+// Which entries remain, and for whom. These are pure rules, which never see an entry's words.
+import sql { Row }
+
+pub type Party = mentor | young_person
+
+// An entry's place in its notebook, and who keeps it. A thread is a goal or a note with all the
+// replies under it, and has the id of that first entry.
+pub data Outline is Row {
+  id: Int,
+  parent_id: Int?,
+  thread_id: Int,
+  is_kept_by_mentor: Bool,
+  is_kept_by_young_person: Bool,
+  is_erased: Bool,
+}
+
+pub fn Outline.is_kept_by(self, party: Party) -> Bool {
+  claim if party == :mentor { result == @is_kept_by_mentor }
+  claim if party == :young_person { result == @is_kept_by_young_person }
+
+  match party {
+    :mentor => @is_kept_by_mentor
+    :young_person => @is_kept_by_young_person
+  }
+}
+
+// Oldest first, so that every reply comes after the entry that it answers.
+pub type Outlines = List<Outline> where is_in_order(it)
+
+fn is_in_order(entries: [Outline]) -> Bool {
+  (every at in 1..entries.size { entries[at - 1].id < entries[at].id })
+    and entries.all(entry => not (entry.parent_id is some(parent_id) and parent_id >= entry.id))
+}
+
+spec fn has_reply_among(entry: Outline, entries: [Outline], ids: Set<Int>) -> Bool {
+  any reply in entries { reply.parent_id == some(entry.id) and ids.has(reply.id) }
+}
+
+// Returns the wanted ids, along with those of the entries that hold them in place.
+fn with_ancestors(entries: Outlines, wanted: Set<Int>) -> Set<Int> {
+  claim every entry in entries {
+    result.has(entry.id) == (wanted.has(entry.id) or has_reply_among(entry, entries, result))
+  }
+
+  var needed = copy wanted
+  for at, entry in reverse entries {
+    invariant every id: Int {
+      needed.has(id)
+        == (wanted.has(id) or any later in at..entries.size {
+          entries[later].parent_id == some(id) and needed.has(entries[later].id)
+        })
+    }
+
+    if needed.has(entry.id) and entry.parent_id is some(parent_id) { needed.add(parent_id) }
+  }
+
+  needed
+}
+
+// ## What each person sees
+
+pub type Viewer = participant(Party) | coordinator
+
+// The ids of the entries that someone is shown. Those that aren't `whole` are empty placeholders.
+pub data View { shown: Set<Int>, whole: Set<Int> }
+
+pub fn view(entries: Outlines, viewer: Viewer) -> View {
+  // A participant reads just what they keep, whatever the other has done.
+  claim every entry in entries {
+    result.whole.has(entry.id) == match viewer {
+      :participant(party) => entry.is_kept_by(party)
+      :coordinator => not entry.is_erased
+    }
+  }
+
+  // Anything else is shown only if it holds a shown reply in place, and then it always is.
+  claim every entry in entries {
+    result.shown.has(entry.id)
+      == (result.whole.has(entry.id) or has_reply_among(entry, entries, result.shown))
+  }
+
+  whole = ids_where(entries, entry => match viewer {
+    :participant(party) => entry.is_kept_by(party)
+    :coordinator => not entry.is_erased
+  })
+
+  View { shown: with_ancestors(entries, whole), whole }
+}
+
+fn ids_where(entries: Outlines, test: pure fn(Outline) -> Bool) -> Set<Int> {
+  claim every entry in entries { result.has(entry.id) == test(entry) }
+
+  Set.of(entries.filter(test).map(entry => entry.id))
+}
+
+// ## What is destroyed
+
+// A safety hold that's in force. It covers one thread, or the whole notebook if it names none.
+pub data Hold is Row { id: Int, thread_id: Int? }
+
+pub spec fn is_claimed(entry: Outline, holds: [Hold]) -> Bool {
+  entry.is_kept_by_mentor or entry.is_kept_by_young_person or any hold in holds {
+    hold.thread_id is none or hold.thread_id == some(entry.thread_id)
+  }
+}
+
+// The ids of the entries to turn into placeholders, and of those to delete outright.
+pub data Cleanup { to_erase: Set<Int>, to_delete: Set<Int> }
+
+// `entries` has to be made of whole threads.
+pub fn cleanup(entries: Outlines, holds: [Hold]) -> Cleanup {
+  // Nothing that anyone keeps, or that a hold covers, is touched.
+  claim every entry in entries {
+    if is_claimed(entry, holds) {
+      not result.to_erase.has(entry.id) and not result.to_delete.has(entry.id)
+    }
+  }
+
+  // No words outlive the last claim to them.
+  claim every entry in entries {
+    if not is_claimed(entry, holds) {
+      entry.is_erased or result.to_erase.has(entry.id) or result.to_delete.has(entry.id)
+    }
+  }
+
+  // An unclaimed entry stays, as a placeholder, exactly when a reply to it stays.
+  claim every entry in entries {
+    if not is_claimed(entry, holds) {
+      result.to_delete.has(entry.id) == every reply in entries {
+        if reply.parent_id == some(entry.id) { result.to_delete.has(reply.id) }
+      }
+    }
+  }
+
+  // No other entry is named, as one from another thread would be.
+  claim every id: Int {
+    if result.to_erase.has(id) or result.to_delete.has(id) {
+      any entry in entries { entry.id == id }
+    }
+  }
+
+  held = Set.of(holds.map(hold => hold.thread_id))
+  claimed = ids_where(entries, entry => {
+    entry.is_kept_by_mentor
+      or entry.is_kept_by_young_person
+      or held.has(none)
+      or held.has(some(entry.thread_id))
+  })
+
+  staying = with_ancestors(entries, claimed)
+  Cleanup {
+    to_erase: ids_where(entries, entry => {
+      staying.has(entry.id) and not claimed.has(entry.id) and not entry.is_erased
+    }),
+    to_delete: ids_where(entries, entry => not staying.has(entry.id)),
+  }
+}
