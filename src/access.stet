@@ -10,6 +10,7 @@ import server/db { Tx }
 import server/http { SignedIn, Staff }
 import server/tables
 import server/verbs
+import ./retention { Outline, Party, Viewer }
 
 // ## Accounts
 
@@ -99,6 +100,18 @@ Notebook is tables.Shared {
   fixed = ["mentor_id", "young_person_id"]
 }
 
+fn Notebook.viewer(self, id: Int) -> Viewer? {
+  // Nobody acts for another person's side, and a stranger has no part at all.
+  claim if result == some(:participant(:mentor)) { id == @mentor_id }
+  claim if result == some(:participant(:young_person)) { id == @young_person_id }
+  claim if result == some(:coordinator) { id == @coordinator_id }
+  claim (result is none) == not [@mentor_id, @young_person_id, @coordinator_id].has(id)
+
+  if id == @mentor_id { return :participant(:mentor) }
+  if id == @young_person_id { return :participant(:young_person) }
+  if id == @coordinator_id { :coordinator } else { none }
+}
+
 fn notebooks_with(id: Int) -> sql.Writable<Notebook, sql.Everyone> {
   Notebook.rows().where_any(["mentor_id = {id}", "young_person_id = {id}", "coordinator_id = {id}"])
 }
@@ -114,13 +127,19 @@ pub fn overseen_notebooks(coordinator: Coordinator) -> sql.Writable<Notebook, sq
 pub data InNotebook { notebook_id: Int }
 
 // One of the three people of the notebook in the path. To anyone else, it doesn't exist.
-pub check Reader { pub readonly notebook: Notebook }
+pub check Reader { pub readonly notebook: Notebook, pub readonly viewer: Viewer }
+
+fn reader_of(found: Notebook?, id: Int) -> Reader {
+  notebook = error.found(found)
+  viewer = error.found(notebook.viewer(id))
+  Reader { notebook, viewer }
+}
 
 pub Reader is verbs.Caller<Text> {
   checks = ["in_notebook"]
   may_write = false
   fn admit(take by: SignedIn<Text>, path: InNotebook, edit tx: Tx) -> Reader {
-    Reader { notebook: error.found(tx.find<Notebook>(own_notebooks(by), path.notebook_id)) }
+    reader_of(tx.find<Notebook>(own_notebooks(by), path.notebook_id), account_id(by))
   }
 }
 
@@ -128,14 +147,36 @@ pub Reader is verbs.Caller<Text> {
 // through one, so its changes take turns, and what each has checked is still true when it commits.
 pub check Writer { pub readonly reader: Reader }
 
+fn lock(edit tx: Tx, caller: SignedIn<Text>, notebook_id: Int) -> Writer {
+  id = account_id(caller)
+  found = tx.one<Notebook>("select * from {notebooks_with(id)} where id = {notebook_id} for update")
+  Writer { reader: reader_of(found, id) }
+}
+
 pub Writer is verbs.Caller<Text> {
   checks = ["in_notebook"]
   fn admit(take by: SignedIn<Text>, path: InNotebook, edit tx: Tx) -> Writer {
-    rows = notebooks_with(account_id(by))
-    found = tx.one<Notebook>("select * from {rows} where id = {path.notebook_id} for update")
-    Writer { reader: Reader { notebook: error.found(found) } }
+    lock(edit tx, by, path.notebook_id)
   }
 }
+
+// A Writer who is the mentor or the young person.
+pub check Participant {
+  pub readonly writer: Writer,
+  pub readonly party: Party,
+  pub readonly id: Int,
+}
+
+pub Participant is verbs.Caller<Text> {
+  checks = ["in_notebook", "participant"]
+  fn admit(take by: SignedIn<Text>, path: InNotebook, edit tx: Tx) -> Participant {
+    writer = lock(edit tx, by, path.notebook_id)
+    :participant(party) = writer.reader.viewer else fail error.forbidden()
+    Participant { writer, party, id: account_id(by) }
+  }
+}
+
+pub fn Participant.notebook(self) -> Notebook { @writer.reader.notebook }
 
 pub fn locked_notebook(writer: Writer) -> sql.Writable<Notebook, sql.Everyone> {
   Notebook.rows().where("id = {writer.reader.notebook.id}")
@@ -145,4 +186,39 @@ pub fn people_of(reader: Reader) -> sql.Rows<Accounts> {
   notebook = reader.notebook
   ids = [notebook.mentor_id, notebook.young_person_id, notebook.coordinator_id]
   Accounts.whole().shared().where("id = any({ids[..]})").read_only()
+}
+
+// ## Entries
+
+pub type Entries {}
+
+Entries is tables.Shared {
+  name = "entry"
+  fixed = ["notebook_id", "parent_id", "top_id"]
+}
+
+fn entries_in(notebook: Notebook) -> sql.Writable<Entries, sql.Everyone> {
+  Entries.rows().restrict_to("notebook_id = {notebook.id}")
+}
+
+// Every entry of the notebook, but none of their words.
+pub fn outlines(reader: Reader) -> sql.Rows<Outline> {
+  """
+    select id, parent_id, thread_id, is_kept_by_mentor, is_kept_by_young_person,
+      text is null as is_erased
+    from {entries_in(reader.notebook)}
+    """
+}
+
+// The entries whose words this person may read.
+pub fn readable_entries(reader: Reader) -> sql.Rows<Entries> {
+  entries_in(reader.notebook).read_only().where(match reader.viewer {
+    :participant(:mentor) => "is_kept_by_mentor"
+    :participant(:young_person) => "is_kept_by_young_person"
+    :coordinator => "text is not null"
+  })
+}
+
+pub fn writable_entries(writer: Writer) -> sql.Writable<Entries, sql.Everyone> {
+  entries_in(writer.reader.notebook)
 }

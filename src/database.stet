@@ -30,12 +30,41 @@ pub Migrations is db.Schema {
           young_person_id bigint not null references account,
           coordinator_id bigint not null references account,
           started_at timestamptz not null default now(),
-          ended_at timestamptz);
+          ended_at timestamptz,
+          written_by_mentor integer not null default 0,
+          written_by_young_person integer not null default 0);
         create index notebook_by_mentor on notebook (mentor_id, id);
         create index notebook_by_young_person on notebook (young_person_id, id);
         create index notebook_by_coordinator on notebook (coordinator_id, id);
         create unique index matched_once on notebook (mentor_id, young_person_id)
           where ended_at is null
+        """,
+    ),
+
+    // top_id is the goal or note that a reply is under. A placeholder has null in the four columns
+    // from kind to written_at.
+    db.step(
+      "create_entry",
+      """
+        create table entry (
+          id bigserial primary key,
+          notebook_id bigint not null references notebook,
+          parent_id bigint check (parent_id < id),
+          top_id bigint,
+          thread_id bigint not null generated always as (coalesce(top_id, id)) stored,
+          kind text check (kind in ('goal', 'note', 'reply')),
+          author_id bigint references account,
+          text text,
+          written_at timestamptz default now(),
+          is_kept_by_mentor boolean not null default true,
+          is_kept_by_young_person boolean not null default true,
+          unique (notebook_id, thread_id, id),
+          foreign key (notebook_id, thread_id, parent_id)
+            references entry (notebook_id, thread_id, id),
+          check ((parent_id is null) = (top_id is null)),
+          check ((parent_id is null) = (kind <> 'reply')),
+          constraint whole_or_empty check (num_nulls(kind, author_id, text, written_at) in (0, 4)));
+        create index entry_by_parent on entry (parent_id)
         """,
     ),
   ]

@@ -12,10 +12,14 @@ import ./access { Role }
 import ./accounts
 import ./database
 import ./notebooks
+import ./reading
+import ./writing
 
 fn add_routes(edit router: http.Router<Text>) {
   accounts.add_routes(edit router)
   notebooks.add_routes(edit router)
+  reading.add_routes(edit router)
+  writing.add_routes(edit router)
   router.health("/healthz", () => true)
 }
 
@@ -29,7 +33,8 @@ pub fn main() {
     fail config.invalid("ADMIN_TOKEN", "it's under 16 bytes, so it could be guessed")
   }
 
-  http_config = http.Config { max_body: 65_536, staff_role: Int(Role.admin) }
+  // This fits the longest entry with every character escaped.
+  http_config = http.Config { max_body: 256 << 10, staff_role: Int(Role.admin) }
 
   // Check the settings first, since a migration can't be undone.
   http_config.validate(host)

@@ -1,6 +1,7 @@
 // Helpers for tests that run the real server beside an empty database, on a simulated network.
 import json
 import keys { FakeKeys }
+import sql
 import server/db { Schema }
 import server/scenarios { Reply, TestClient, as_user }
 import server/test_db
@@ -75,4 +76,31 @@ pub fn with_match(scene: fn(Seat, Seat, Seat)) {
     trio = new_trio()
     scene(trio.coordinator, trio.mentor, trio.young)
   })
+}
+
+pub fn Seat.try_write(self, kind: Str, text: Str) -> Reply {
+  @post("/entries", json.object().put("kind", kind).put("text", text).finish())
+}
+
+pub fn Seat.try_reply(self, entry_id: Int, text: Str) -> Reply {
+  @post("/entries/{entry_id}/replies", json.object().put("text", text).finish())
+}
+
+pub fn Seat.goal(self, text: Str) -> Int { @try_write("goal", text).int_at("id") }
+pub fn Seat.note(self, text: Str) -> Int { @try_write("note", text).int_at("id") }
+pub fn Seat.reply(self, entry_id: Int, text: Str) -> Int { @try_reply(entry_id, text).int_at("id") }
+
+// The text of each entry on the first page, with "-" for a placeholder.
+pub fn Seat.sees(self) -> List<Text> {
+  page = @get("/entries")
+  List.filled_by(page.int_at("items.size"), at => {
+    if page.text_at("items.{at}.state") == "whole" { page.text_at("items.{at}.text") } else { "-" }
+  })
+}
+
+// Writes straight to the scene's database, as another program or a faulty route might.
+pub fn execute(statement: sql.Statement) {
+  with db.Pool = db.new_pool(), db.Db = test_db.of_scene() {
+    db.transaction(tx => tx.execute(statement))
+  }
 }

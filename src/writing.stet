@@ -1,0 +1,82 @@
+// The two participants write goals, meeting notes and replies. A new entry is kept by both.
+// There's no editing, since that would let one person wipe out words that the other keeps.
+import error
+import json { Json }
+import sql { Row }
+import server/db { Tx }
+import server/http { Created }
+import server/row
+import server/verbs { Verbs }
+import ./access { Notebook, Participant }
+import ./accounts { Added }
+
+pub fn add_routes(edit router: http.Router<Text>) {
+  router.change("POST /notebooks/:notebook_id/entries", add_entry)
+  router.change("POST /notebooks/:notebook_id/entries/:entry_id/replies", add_reply)
+}
+
+pub type Kind = goal | note | reply
+pub Kind is Json
+pub Kind is Row
+
+type Words = Text
+  where not it.is_blank() and it.char_count() <= 10_000,
+    "has to be 1 to 10,000 characters, and not blank"
+
+type TopKind = Kind where it != :reply, "has to be goal or note"
+
+data NewEntry is Json { kind: TopKind, text: Words }
+
+fn add_entry(author: Participant, edit tx: Tx, new: NewEntry) -> Created<Added> {
+  Created(add(edit tx, author, Draft { kind: new.kind, text: new.text }))
+}
+
+data NewReply is Json { text: Words }
+
+fn add_reply(author: Participant, edit tx: Tx, entry_id: Int, new: NewReply) -> Created<Added> {
+  entries = access.readable_entries(author.writer.reader)
+  top_id = error.found(tx.one<Int>("select thread_id from {entries} where id = {entry_id}"))
+  Created(add(edit tx, author, Draft { kind: :reply, text: new.text, parent_id: entry_id, top_id }))
+}
+
+pub data Draft { kind: Kind, text: Text, parent_id: Int? = none, top_id: Int? = none }
+
+pub fn add(edit tx: Tx, author: Participant, draft: Draft) -> Added {
+  if author.notebook().ended_at is not none {
+    fail error.conflict("The match has ended.", code: "match_ended")
+  }
+
+  use_quota(edit tx, author)
+  row.required(tx.execute_one<Added>("""
+    insert into {access.writable_entries(author.writer)}
+      (notebook_id, parent_id, top_id, kind, author_id, text)
+    values ({author.notebook().id}, {draft.parent_id}, {draft.top_id}, {draft.kind}, {author.id},
+      {draft.text})
+    returning id
+    """))
+}
+
+const max_entries_per_author = 5_000
+
+// This counts what was ever written, and not what still exists, which would give away whether the
+// other person or a hold keeps a removed entry.
+fn use_quota(edit tx: Tx, author: Participant) {
+  notebook = access.locked_notebook(author.writer)
+  written = row.required(match author.party {
+    :mentor => tx.execute_one<Int>("""
+      update {notebook} set written_by_mentor = written_by_mentor + 1
+      returning written_by_mentor
+      """)
+    :young_person => tx.execute_one<Int>("""
+      update {notebook} set written_by_young_person = written_by_young_person + 1
+      returning written_by_young_person
+      """)
+  })
+
+  if written > max_entries_per_author {
+    fail error.conflict(
+      "You've written all the entries that a notebook allows.",
+      code: "over_quota",
+    )
+  }
+}
