@@ -1,5 +1,6 @@
 // The tables, and the rules that the database keeps whichever route or program writes to them.
 import server/db
+import server/db_rules
 import server/idempotency_sql
 
 pub type Migrations {}
@@ -63,8 +64,41 @@ pub Migrations is db.Schema {
             references entry (notebook_id, thread_id, id),
           check ((parent_id is null) = (top_id is null)),
           check ((parent_id is null) = (kind <> 'reply')),
-          constraint whole_or_empty check (num_nulls(kind, author_id, text, written_at) in (0, 4)));
+          constraint whole_or_empty check (num_nulls(kind, author_id, text, written_at) in (0, 4)),
+          constraint kept_is_whole
+            check (text is not null or not (is_kept_by_mentor or is_kept_by_young_person)));
         create index entry_by_parent on entry (parent_id)
+        """,
+    ),
+
+    // These repeat retention.stet's rules in other words, so that a mistake in either place is
+    // refused instead of saved.
+    db_rules.on_delete(
+      "kept_is_never_deleted",
+      "entry",
+      "not old.is_kept_by_mentor and not old.is_kept_by_young_person",
+    ),
+    db_rules.on_update(
+      "sides_are_removed_singly_for_good",
+      "entry",
+      """
+        new.is_kept_by_mentor <= old.is_kept_by_mentor
+        and new.is_kept_by_young_person <= old.is_kept_by_young_person
+        and (new.is_kept_by_mentor = old.is_kept_by_mentor
+          or new.is_kept_by_young_person = old.is_kept_by_young_person)
+        """,
+    ),
+    db_rules.on_update(
+      "words_are_never_rewritten",
+      "entry",
+      "new.text is null or new.text = old.text",
+    ),
+    db_rules.always(
+      "entry_has_a_reason",
+      "entry",
+      """
+        is_kept_by_mentor or is_kept_by_young_person
+        or (text is null and exists (select 1 from entry reply where reply.parent_id = entry.id))
         """,
     ),
   ]

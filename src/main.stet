@@ -11,6 +11,7 @@ import server/http
 import ./access { Role }
 import ./accounts
 import ./database
+import ./keeping
 import ./notebooks
 import ./reading
 import ./writing
@@ -20,6 +21,7 @@ fn add_routes(edit router: http.Router<Text>) {
   notebooks.add_routes(edit router)
   reading.add_routes(edit router)
   writing.add_routes(edit router)
+  keeping.add_routes(edit router)
   router.health("/healthz", () => true)
 }
 

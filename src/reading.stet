@@ -1,4 +1,5 @@
 // Each of a notebook's three people reads their own view of it.
+import error
 import json { Json }
 import sql { Row }
 import server/db { Page, Tx }
@@ -7,11 +8,14 @@ import server/owned
 import server/verbs { Verbs }
 import ./access { Reader }
 import ./retention { Outline, Outlines }
-import ./writing { Kind }
 
 pub fn add_routes(edit router: http.Router<Text>) {
   router.query("GET /notebooks/:notebook_id/entries", list_entries)
 }
+
+pub type Kind = goal | note | reply
+pub Kind is Json
+pub Kind is Row
 
 data Whole is Row {
   id: Int,
@@ -33,6 +37,12 @@ Shown is Json { tag = :member("state") }
 
 pub fn load_outlines(edit tx: Tx, rows: sql.Rows<Outline>) -> Outlines {
   tx.all<Outline>("select * from {rows} order by id")
+}
+
+// Fails with 404 unless this person can read the entry's words.
+pub fn thread_of_readable(edit tx: Tx, reader: Reader, entry_id: Int) -> Int {
+  entries = access.readable_entries(reader)
+  error.found(tx.one<Int>("select thread_id from {entries} where id = {entry_id}"))
 }
 
 // Whether a placeholder is needed can hang on a reply that's many pages later, so each page starts

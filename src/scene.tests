@@ -104,3 +104,14 @@ pub fn execute(statement: sql.Statement) {
     db.transaction(tx => tx.execute(statement))
   }
 }
+
+pub fn Seat.try_remove(self, entry_id: Int) -> Reply {
+  @person.client.delete(@path("/entries/{entry_id}"))
+}
+
+pub fn Seat.remove(self, entry_id: Int) { expect @try_remove(entry_id).status() == 204 }
+
+// The text of each entry in the database, with "-" for a placeholder.
+pub fn stored() -> List<Text> {
+  test_db.rows("select text from entry order by id").map(row => row[0] else "-")
+}

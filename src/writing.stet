@@ -2,22 +2,18 @@
 // There's no editing, since that would let one person wipe out words that the other keeps.
 import error
 import json { Json }
-import sql { Row }
 import server/db { Tx }
 import server/http { Created }
 import server/row
 import server/verbs { Verbs }
 import ./access { Notebook, Participant }
 import ./accounts { Added }
+import ./reading { Kind }
 
 pub fn add_routes(edit router: http.Router<Text>) {
   router.change("POST /notebooks/:notebook_id/entries", add_entry)
   router.change("POST /notebooks/:notebook_id/entries/:entry_id/replies", add_reply)
 }
-
-pub type Kind = goal | note | reply
-pub Kind is Json
-pub Kind is Row
 
 type Words = Text
   where not it.is_blank() and it.char_count() <= 10_000,
@@ -34,8 +30,7 @@ fn add_entry(author: Participant, edit tx: Tx, new: NewEntry) -> Created<Added> 
 data NewReply is Json { text: Words }
 
 fn add_reply(author: Participant, edit tx: Tx, entry_id: Int, new: NewReply) -> Created<Added> {
-  entries = access.readable_entries(author.writer.reader)
-  top_id = error.found(tx.one<Int>("select thread_id from {entries} where id = {entry_id}"))
+  top_id = reading.thread_of_readable(edit tx, author.writer.reader, entry_id)
   Created(add(edit tx, author, Draft { kind: :reply, text: new.text, parent_id: entry_id, top_id }))
 }
 

@@ -1,0 +1,106 @@
+import keys
+import tasks
+import server/scenarios { checkpoint }
+import server/test_db
+import ./scene { stored, with_match }
+
+with scenarios
+with keys.Keys, KeyChecks = scene.test_keys()
+
+test "an entry stays for the other person, and is destroyed when they remove it too" {
+  with_match((cleo, mo, yara) => {
+    (first, second) = each((mo, yara), (yara, mo))
+    note = mo.note("met at the pool")
+    first.remove(note)
+    expect first.sees() == [] and second.sees() == ["met at the pool"]
+    expect cleo.sees() == ["met at the pool"]
+
+    second.remove(note)
+    expect second.sees() == [] and cleo.sees() == [] and stored() == []
+  })
+}
+
+test "a removed entry can't be removed again or answered, and a coordinator removes nothing" {
+  with_match((cleo, mo, _) => {
+    note = mo.note("met")
+    expect cleo.try_remove(note).status() == 403
+    mo.remove(note)
+    expect mo.try_remove(note).status() == 404 and mo.try_reply(note, "hi").status() == 404
+  })
+}
+
+test "placeholders hold a reply in place, and go with it" {
+  with_match((_, mo, yara) => {
+    goal = yara.goal("swim")
+    question = mo.reply(goal, "when?")
+    answer = yara.reply(question, "May")
+    for id in [goal, question] { yara.remove(id) }
+    expect yara.sees() == ["-", "-", "May"] and mo.sees() == ["swim", "when?", "May"]
+    expect yara.get("/entries").json_at("items.1") == `{"state":"placeholder","id":2,"parent_id":1}`
+
+    for id in [goal, question, answer] { mo.remove(id) }
+    expect mo.sees() == [] and stored() == ["-", "-", "May"]
+
+    yara.remove(answer)
+    expect stored() == []
+  })
+}
+
+test "a reply to what the other person removed reaches them under a placeholder" {
+  with_match((_, mo, yara) => {
+    goal = yara.goal("swim")
+    yara.remove(goal)
+    _ = mo.reply(goal, "how's it going?")
+    expect yara.sees() == ["-", "how's it going?"]
+  })
+}
+
+test "a placeholder is shown for a reply that's on a later page" {
+  with_match((_, mo, _) => {
+    (goal, note) = (mo.goal("swim"), mo.note("met"))
+    _ = mo.reply(goal, "when?")
+    for id in [goal, note] { mo.remove(id) }
+    first = mo.get("/entries?limit=1")
+    expect first.text_at("items.0.state") == "placeholder"
+    expect mo.get("/entries?limit=1&after={first.text_at("next")}").text_at("items.0.text")
+      == "when?"
+  })
+}
+
+test "destroyed words are in no table and no log" {
+  with_match((_, mo, yara) => {
+    since = checkpoint()
+    var retrying = copy mo
+    retrying.person.client = mo.person.client.with_header("idempotency-key", "k")
+    note = retrying.note("a secret")
+    expect test_db.read_rows().any(row => row.value.contains("a secret"))
+
+    for seat in [mo, yara] { seat.remove(note) }
+    expect not test_db.read_rows().any(row => row.value.contains("a secret"))
+    expect since.places_reached("a secret") == [:peer("sql")]
+    expect scenarios.count_writes_containing("a secret") == 1  // so not in the stored reply
+  })
+}
+
+test "when both remove an entry at once, it's destroyed" {
+  with_match((_, mo, yara) => {
+    note = mo.note("met")
+    simulate(only: [], () => {
+      _ = tasks.all(() => mo.remove(note), () => yara.remove(note))
+    })
+
+    expect stored() == []
+  })
+}
+
+test "a reply that races the last removal is kept or refused, and never lost" {
+  with_match((_, mo, yara) => {
+    note = mo.note("met")
+    yara.remove(note)
+    (status, _) = simulate(only: [], () => {
+      tasks.all(() => mo.try_reply(note, "and then").status(), () => mo.remove(note))
+    })
+
+    expect (status, stored()) == (201, ["-", "and then"]) or (status, stored()) == (404, [])
+  })
+}
