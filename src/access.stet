@@ -91,6 +91,8 @@ pub data Notebook is Row {
   coordinator_id: Int,
   started_at: Moment,
   ended_at: Moment?,
+  has_mentor_chosen: Bool,
+  has_young_person_chosen: Bool,
 }
 
 pub Notebook is Json { writes_null = true }
@@ -110,6 +112,13 @@ fn Notebook.viewer(self, id: Int) -> Viewer? {
   if id == @mentor_id { return :participant(:mentor) }
   if id == @young_person_id { return :participant(:young_person) }
   if id == @coordinator_id { :coordinator } else { none }
+}
+
+pub fn Notebook.has_chosen(self, party: Party) -> Bool {
+  match party {
+    :mentor => @has_mentor_chosen
+    :young_person => @has_young_person_chosen
+  }
 }
 
 fn notebooks_with(id: Int) -> sql.Writable<Notebook, sql.Everyone> {

@@ -32,6 +32,8 @@ pub Migrations is db.Schema {
           coordinator_id bigint not null references account,
           started_at timestamptz not null default now(),
           ended_at timestamptz,
+          has_mentor_chosen boolean not null default false,
+          has_young_person_chosen boolean not null default false,
           written_by_mentor integer not null default 0,
           written_by_young_person integer not null default 0);
         create index notebook_by_mentor on notebook (mentor_id, id);

@@ -1,14 +1,18 @@
 // A participant gives up their own side of entries. No reply says what became of the entry, since
 // that would tell them what the other person keeps.
+import error
+import json { Json }
 import server/db { Tx }
 import server/http
 import server/verbs { Verbs }
 import ./access { Participant }
 import ./cleanup
 import ./reading
+import ./retention
 
 pub fn add_routes(edit router: http.Router<Text>) {
   router.change("DELETE /notebooks/:notebook_id/entries/:entry_id", remove_entry)
+  router.change("POST /notebooks/:notebook_id/choice", choose)
 }
 
 // The replies to it are entries of their own, and stay.
@@ -16,6 +20,33 @@ fn remove_entry(person: Participant, edit tx: Tx, entry_id: Int) {
   thread_id = reading.thread_of_readable(edit tx, person.writer.reader, entry_id)
   give_up(edit tx, person, [entry_id])
   cleanup.destroy_unclaimed(edit tx, person.writer, thread_id)
+}
+
+// `keep` has no default, so that an empty body can't give everything up.
+data Choice is Json { keep: List<Int> }
+
+fn choose(person: Participant, edit tx: Tx, choice: Choice) {
+  notebook = person.notebook()
+  if notebook.ended_at is none {
+    fail error.conflict("The match hasn't ended.", code: "match_active")
+  }
+
+  if notebook.has_chosen(person.party) {
+    fail error.conflict("You've already chosen what to keep.", code: "already_chosen")
+  }
+
+  entries = reading.load_outlines(edit tx, access.outlines(person.writer.reader))
+  given_up = retention.left_out(entries, person.party, Set.of(choice.keep))
+    else fail error.conflict("You can only keep entries that you have.", code: "not_yours")
+
+  give_up(edit tx, person, given_up.keys())
+  locked = access.locked_notebook(person.writer)
+  tx.execute(match person.party {
+    :mentor => "update {locked} set has_mentor_chosen = true"
+    :young_person => "update {locked} set has_young_person_chosen = true"
+  })
+
+  cleanup.destroy_unclaimed(edit tx, person.writer, none)
 }
 
 fn give_up(edit tx: Tx, person: Participant, ids: [Int]) {

@@ -104,3 +104,70 @@ test "a reply that races the last removal is kept or refused, and never lost" {
     expect (status, stored()) == (201, ["-", "and then"]) or (status, stored()) == (404, [])
   })
 }
+
+test "when the match ends, each keeps what they chose, and the rest is destroyed" {
+  with_match((cleo, mo, yara) => {
+    (both, his, hers) = (yara.goal("both"), yara.note("his"), mo.note("hers"))
+    answer = mo.reply(mo.note("neither"), "answer")
+    _ = mo.note("nobody's")
+    cleo.end_match()
+
+    mo.keep([both, his])
+    expect yara.sees() == ["both", "his", "hers", "neither", "answer", "nobody's"]
+
+    yara.keep([answer, hers, both, both])
+    expect mo.sees() == ["both", "his"] and yara.sees() == ["both", "hers", "-", "answer"]
+    expect stored() == ["both", "his", "hers", "-", "answer"]
+
+    mo.remove(his)
+    expect stored() == ["both", "hers", "-", "answer"]
+  })
+}
+
+test "a choice is made once, by a participant, after the match" {
+  with_match((cleo, mo, yara) => {
+    note = mo.note("met")
+    expect mo.try_keep([]).text_at("code") == "match_active"
+    cleo.end_match()
+    expect cleo.try_keep([]).status() == 403
+    mo.keep([note])
+    expect mo.try_keep([]).text_at("code") == "already_chosen" and mo.sees() == ["met"]
+    expect yara.get("").json_at("has_young_person_chosen") == "false"
+  })
+}
+
+test "a mistaken choice gives nothing up, and can't bring back what was removed" {
+  with_match((cleo, mo, _) => {
+    (removed, note) = (mo.note("removed"), mo.note("met"))
+    mo.remove(removed)
+    cleo.end_match()
+    expect mo.post("/choice", `{}`).status() == 400
+    expect mo.post("/choice", `{"keep":null}`).status() == 400
+    for id in [removed, note + 1] { expect mo.try_keep([id]).text_at("code") == "not_yours" }
+    expect mo.sees() == ["met"]
+    mo.keep([])
+    expect mo.sees() == []
+  })
+}
+
+test "when both choose at once, both choices hold" {
+  with_match((cleo, mo, yara) => {
+    (his, hers, _) = (mo.note("his"), mo.note("hers"), mo.note("nobody's"))
+    cleo.end_match()
+    simulate(only: [], () => { _ = tasks.all(() => mo.keep([his]), () => yara.keep([hers])) })
+    expect mo.sees() == ["his"] and yara.sees() == ["hers"] and stored() == ["his", "hers"]
+  })
+}
+
+test "a choice is saved whole or not at all, whatever fails" {
+  set_time_limit(2m)
+  with_match((cleo, mo, yara) => {
+    (his, hers, _) = (mo.note("his"), mo.note("hers"), mo.note("nobody's"))
+    cleo.end_match()
+    mo.keep([his])
+    reply = simulate(() => yara.try_keep([hers]))
+    saved = test_db.rows("select id from notebook where has_young_person_chosen").size == 1
+    expect saved or reply.end is not :status(204)
+    expect stored().join(" ") == if saved { "his hers" } else { "his hers nobody's" }
+  })
+}

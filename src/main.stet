@@ -35,7 +35,7 @@ pub fn main() {
     fail config.invalid("ADMIN_TOKEN", "it's under 16 bytes, so it could be guessed")
   }
 
-  // This fits the longest entry with every character escaped.
+  // This fits the longest entry with every character escaped, and a choice to keep a full notebook.
   http_config = http.Config { max_body: 256 << 10, staff_role: Int(Role.admin) }
 
   // Check the settings first, since a migration can't be undone.

@@ -93,6 +93,25 @@ fn ids_where(entries: Outlines, test: pure fn(Outline) -> Bool) -> Set<Int> {
   Set.of(entries.filter(test).map(entry => entry.id))
 }
 
+// ## Choosing what to keep
+
+// Returns the ids that someone gives up by keeping only `keep`. Returns none if that names an entry
+// which they don't have, since a mistyped id would otherwise cost them the one that they meant.
+pub fn left_out(entries: Outlines, party: Party, keep: Set<Int>) -> Set<Int>? {
+  claim (result is not none) == every id in keep {
+    any entry in entries { entry.id == id and entry.is_kept_by(party) }
+  }
+
+  claim if result is some(given_up) {
+    every entry in entries {
+      given_up.has(entry.id) == (entry.is_kept_by(party) and not keep.has(entry.id))
+    }
+  }
+
+  kept = ids_where(entries, entry => entry.is_kept_by(party))
+  if kept.has_all(keep) { kept.difference(keep) } else { none }
+}
+
 // ## What is destroyed
 
 // A safety hold that's in force. It covers one thread, or the whole notebook if it names none.

@@ -115,3 +115,9 @@ pub fn Seat.remove(self, entry_id: Int) { expect @try_remove(entry_id).status() 
 pub fn stored() -> List<Text> {
   test_db.rows("select text from entry order by id").map(row => row[0] else "-")
 }
+
+pub fn Seat.try_keep(self, ids: [Int]) -> Reply {
+  @post("/choice", json.object().put("keep", ids).finish())
+}
+
+pub fn Seat.keep(self, ids: [Int]) { expect @try_keep(ids).status() == 204 }
