@@ -10,7 +10,7 @@ import server/db { Tx }
 import server/http { SignedIn, Staff }
 import server/tables
 import server/verbs
-import ./retention { Outline, Party, Viewer }
+import ./retention { Hold, Outline, Party, Viewer }
 
 // ## Accounts
 
@@ -144,11 +144,15 @@ fn reader_of(found: Notebook?, id: Int) -> Reader {
   Reader { notebook, viewer }
 }
 
+fn open(edit tx: Tx, caller: SignedIn<Text>, notebook_id: Int) -> Reader {
+  reader_of(tx.find<Notebook>(own_notebooks(caller), notebook_id), account_id(caller))
+}
+
 pub Reader is verbs.Caller<Text> {
   checks = ["in_notebook"]
   may_write = false
   fn admit(take by: SignedIn<Text>, path: InNotebook, edit tx: Tx) -> Reader {
-    reader_of(tx.find<Notebook>(own_notebooks(by), path.notebook_id), account_id(by))
+    open(edit tx, by, path.notebook_id)
   }
 }
 
@@ -186,6 +190,31 @@ pub Participant is verbs.Caller<Text> {
 }
 
 pub fn Participant.notebook(self) -> Notebook { @writer.reader.notebook }
+
+// A Reader who is the notebook's coordinator.
+pub check Overseer { pub readonly reader: Reader }
+
+pub Overseer is verbs.Caller<Text> {
+  checks = ["in_notebook", "oversees"]
+  may_write = false
+  fn admit(take by: SignedIn<Text>, path: InNotebook, edit tx: Tx) -> Overseer {
+    reader = open(edit tx, by, path.notebook_id)
+    if reader.viewer != :coordinator { fail error.forbidden() }
+    Overseer { reader }
+  }
+}
+
+// A Writer who is the notebook's coordinator.
+pub check WritingOverseer { pub readonly writer: Writer, pub readonly id: Int }
+
+pub WritingOverseer is verbs.Caller<Text> {
+  checks = ["in_notebook", "oversees"]
+  fn admit(take by: SignedIn<Text>, path: InNotebook, edit tx: Tx) -> WritingOverseer {
+    writer = lock(edit tx, by, path.notebook_id)
+    if writer.reader.viewer != :coordinator { fail error.forbidden() }
+    WritingOverseer { writer, id: account_id(by) }
+  }
+}
 
 pub fn locked_notebook(writer: Writer) -> sql.Writable<Notebook, sql.Everyone> {
   Notebook.rows().where("id = {writer.reader.notebook.id}")
@@ -230,4 +259,32 @@ pub fn readable_entries(reader: Reader) -> sql.Rows<Entries> {
 
 pub fn writable_entries(writer: Writer) -> sql.Writable<Entries, sql.Everyone> {
   entries_in(writer.reader.notebook)
+}
+
+// ## Holds
+
+pub type Holds {}
+
+Holds is tables.Shared {
+  name = "hold"
+  fixed = ["notebook_id", "entry_id", "thread_id"]
+}
+
+fn holds_in(notebook: Notebook) -> sql.Writable<Holds, sql.Everyone> {
+  Holds.rows().restrict_to("notebook_id = {notebook.id}")
+}
+
+pub fn readable_holds(overseer: Overseer) -> sql.Rows<Holds> {
+  holds_in(overseer.reader.notebook).read_only()
+}
+
+pub fn writable_holds(overseer: WritingOverseer) -> sql.Writable<Holds, sql.Everyone> {
+  holds_in(overseer.writer.reader.notebook)
+}
+
+// A participant's removal has to respect these, but mustn't show them. So package.stet says which
+// modules may call this.
+pub fn holds_in_force(edit tx: Tx, reader: Reader) -> List<Hold> {
+  holds = holds_in(reader.notebook)
+  tx.all<Hold>("select id, thread_id from {holds} where released_at is null order by id")
 }

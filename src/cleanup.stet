@@ -8,7 +8,8 @@ import ./retention
 pub fn destroy_unclaimed(edit tx: Tx, writer: Writer, thread_id: Int?) {
   var outlines = access.outlines(writer.reader)
   if thread_id is some(id) { outlines = outlines.where("thread_id = {id}") }
-  plan = retention.cleanup(reading.load_outlines(edit tx, outlines), [])
+  holds = access.holds_in_force(edit tx, writer.reader)
+  plan = retention.cleanup(reading.load_outlines(edit tx, outlines), holds)
 
   entries = access.writable_entries(writer)
   tx.execute("delete from {entries} where id = any({plan.to_delete.keys()})")

@@ -73,12 +73,51 @@ pub Migrations is db.Schema {
         """,
     ),
 
+    // A hold with no entry covers the whole notebook. Its record outlasts its entry, so those ids
+    // aren't foreign keys.
+    db.step(
+      "create_hold",
+      """
+        create table hold (
+          id bigserial primary key,
+          notebook_id bigint not null references notebook,
+          entry_id bigint,
+          thread_id bigint,
+          reason text not null,
+          placed_by bigint not null references account,
+          placed_at timestamptz not null default now(),
+          released_by bigint references account,
+          released_at timestamptz,
+          check ((entry_id is null) = (thread_id is null)),
+          check ((released_by is null) = (released_at is null)));
+        create index hold_by_notebook on hold (notebook_id, id)
+        """,
+    ),
+
     // These repeat retention.stet's rules in other words, so that a mistake in either place is
     // refused instead of saved.
     db_rules.on_delete(
       "kept_is_never_deleted",
       "entry",
       "not old.is_kept_by_mentor and not old.is_kept_by_young_person",
+    ),
+    db_rules.on_delete(
+      "held_is_never_deleted",
+      "entry",
+      """
+        not exists (select 1 from hold
+          where hold.notebook_id = old.notebook_id and hold.released_at is null
+            and (hold.thread_id is null or hold.thread_id = old.thread_id))
+        """,
+    ),
+    db_rules.on_update(
+      "held_is_never_erased",
+      "entry",
+      """
+        new.text is not null or old.text is null or not exists (select 1 from hold
+          where hold.notebook_id = old.notebook_id and hold.released_at is null
+            and (hold.thread_id is null or hold.thread_id = old.thread_id))
+        """,
     ),
     db_rules.on_update(
       "sides_are_removed_singly_for_good",
@@ -101,6 +140,9 @@ pub Migrations is db.Schema {
       """
         is_kept_by_mentor or is_kept_by_young_person
         or (text is null and exists (select 1 from entry reply where reply.parent_id = entry.id))
+        or exists (select 1 from hold
+          where hold.notebook_id = entry.notebook_id and hold.released_at is null
+            and (hold.thread_id is null or hold.thread_id = entry.thread_id))
         """,
     ),
   ]

@@ -54,3 +54,17 @@ test "the database refuses to leave words or a placeholder that nothing needs" {
       .contains("entry_has_a_reason")
   })
 }
+
+test "the database protects a held entry, and refuses a release that leaves it behind" {
+  with_match((cleo, mo, yara) => {
+    note = mo.note("met")
+    _ = cleo.hold(each(some(note), none))
+    for seat in [mo, yara] { seat.remove(note) }
+    expect refusal("delete from entry").contains("held_is_never_deleted")
+    expect refusal("update entry set kind = null, author_id = null, text = null, written_at = null")
+      .contains("held_is_never_erased")
+
+    expect refusal("update hold set released_by = placed_by, released_at = now()")
+      .contains("entry_has_a_reason")
+  })
+}

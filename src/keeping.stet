@@ -1,5 +1,5 @@
 // A participant gives up their own side of entries. No reply says what became of the entry, since
-// that would tell them what the other person keeps.
+// that would tell them what the other person keeps, or that there's a hold.
 import error
 import json { Json }
 import server/db { Tx }

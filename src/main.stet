@@ -11,6 +11,7 @@ import server/http
 import ./access { Role }
 import ./accounts
 import ./database
+import ./holds
 import ./keeping
 import ./notebooks
 import ./reading
@@ -22,6 +23,7 @@ fn add_routes(edit router: http.Router<Text>) {
   reading.add_routes(edit router)
   writing.add_routes(edit router)
   keeping.add_routes(edit router)
+  holds.add_routes(edit router)
   router.health("/healthz", () => true)
 }
 

@@ -15,7 +15,7 @@ pub fn add_routes(edit router: http.Router<Text>) {
   router.change("POST /notebooks/:notebook_id/entries/:entry_id/replies", add_reply)
 }
 
-type Words = Text
+pub type Words = Text
   where not it.is_blank() and it.char_count() <= 10_000,
     "has to be 1 to 10,000 characters, and not blank"
 

@@ -1,0 +1,108 @@
+import keys
+import tasks
+import server/scenarios
+import ./scene { stored, with_match }
+
+with scenarios
+with keys.Keys, KeyChecks = scene.test_keys()
+
+test "a hold on a reply keeps its thread for the coordinator alone, until it's released" {
+  with_match((cleo, mo, yara) => {
+    (note, other) = (mo.note("met"), mo.note("other"))
+    worrying = mo.reply(note, "worrying")
+    hold = cleo.hold(worrying)
+    later = yara.reply(note, "later")
+    for id in [note, other, worrying, later] {
+      for seat in [mo, yara] { seat.remove(id) }
+    }
+
+    expect mo.sees() == [] and yara.sees() == [] and cleo.sees() == ["met", "worrying", "later"]
+    cleo.release(hold)
+    expect stored() == []
+    expect cleo.get("/holds").int_at("items.0.released_by") == cleo.person.id
+  })
+}
+
+test "a hold on the notebook outlasts both choices, and its release spares what's kept" {
+  with_match((cleo, mo, yara) => {
+    hold = cleo.hold(none)
+    answer = yara.reply(mo.note("met"), "answer")
+    _ = mo.note("other")
+    cleo.end_match()
+    mo.keep([])
+    yara.keep([answer])
+    expect stored() == ["met", "answer", "other"] and yara.sees() == ["-", "answer"]
+    cleo.release(hold)
+    expect stored() == ["-", "answer"] and yara.sees() == ["-", "answer"]
+  })
+}
+
+test "an entry under two holds waits for both, even if one is released twice" {
+  with_match((cleo, mo, yara) => {
+    note = mo.note("met")
+    (narrow, wide) = (cleo.hold(note), cleo.hold(none))
+    (first, second) = each((narrow, wide), (wide, narrow))
+    for seat in [mo, yara] { seat.remove(note) }
+    for _ in 0..2 { cleo.release(first) }
+    expect stored() == ["met"]
+    cleo.release(second)
+    expect stored() == []
+  })
+}
+
+test "a hold on a placeholder covers the replies under it" {
+  with_match((cleo, mo, yara) => {
+    note = mo.note("met")
+    answer = yara.reply(note, "answer")
+    for seat in [mo, yara] { seat.remove(note) }
+    _ = cleo.hold(note)
+    for seat in [mo, yara] { seat.remove(answer) }
+    expect cleo.sees() == ["-", "answer"]
+  })
+}
+
+test "participants can't see, place or release holds" {
+  with_match((cleo, mo, yara) => {
+    hold = cleo.hold(none)
+    for seat in [mo, yara] {
+      expect seat.get("/holds").status() == 403 and seat.try_hold(none).status() == 403
+      for id in [hold, hold + 1] { expect seat.post("/holds/{id}/release").status() == 403 }
+    }
+  })
+}
+
+test "a hold belongs to one notebook" {
+  with_match((cleo, mo, yara) => {
+    other = scene.matched(cleo.person, scene.add_person("nia", "mentor"), yara.person).coordinator
+    (note, hold) = (mo.note("met"), other.hold(none))
+    expect other.try_hold(note).status() == 404
+    expect cleo.post("/holds/{hold}/release").status() == 404
+    for seat in [mo, yara] { seat.remove(note) }
+    expect stored() == []
+  })
+}
+
+test "a hold that races the last removal either saves the entry or is told that it's gone" {
+  with_match((cleo, mo, yara) => {
+    note = mo.note("met")
+    yara.remove(note)
+    (status, _) = simulate(only: [], () => {
+      tasks.all(() => cleo.try_hold(note).status(), () => mo.remove(note))
+    })
+
+    expect (status, stored()) == (201, ["met"]) or (status, stored()) == (404, [])
+  })
+}
+
+test "a release that races the last removal leaves nothing behind" {
+  with_match((cleo, mo, yara) => {
+    note = mo.note("met")
+    hold = cleo.hold(note)
+    yara.remove(note)
+    simulate(only: [], () => {
+      _ = tasks.all(() => cleo.release(hold), () => mo.remove(note))
+    })
+
+    expect stored() == []
+  })
+}
