@@ -7,5 +7,5 @@ limits src/main.stet
 
   // One file says which rows a statement can reach. Plain SQL can reach any (stet doc POSTGRES).
   only src/access may use server/tables
-  only src/cleanup may use src/access.holds_in_force
+  only src/cleanup, src/why may use src/access.holds_in_force
   nobody may use db.unchecked

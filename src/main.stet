@@ -15,6 +15,7 @@ import ./holds
 import ./keeping
 import ./notebooks
 import ./reading
+import ./why
 import ./writing
 
 fn add_routes(edit router: http.Router<Text>) {
@@ -24,6 +25,7 @@ fn add_routes(edit router: http.Router<Text>) {
   writing.add_routes(edit router)
   keeping.add_routes(edit router)
   holds.add_routes(edit router)
+  why.add_routes(edit router)
   router.health("/healthz", () => true)
 }
 

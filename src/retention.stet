@@ -174,3 +174,47 @@ pub fn cleanup(entries: Outlines, holds: [Hold]) -> Cleanup {
     to_delete: ids_where(entries, entry => not staying.has(entry.id)),
   }
 }
+
+// ## Why an entry still exists
+
+// Keepers and holds each preserve an entry's words. Replies only preserve its place.
+pub data Reasons { keepers: List<Party>, hold_ids: List<Int>, reply_ids: List<Int> }
+
+pub fn reasons(entry: Outline, entries: Outlines, holds: [Hold]) -> Reasons {
+  claim every party: Party { result.keepers.has(party) == entry.is_kept_by(party) }
+  claim every id: Int {
+    result.hold_ids.has(id) == any hold in holds {
+      hold.id == id and (hold.thread_id is none or hold.thread_id == some(entry.thread_id))
+    }
+  }
+
+  claim every id: Int {
+    result.reply_ids.has(id)
+      == any reply in entries { reply.id == id and reply.parent_id == some(entry.id) }
+  }
+
+  covering = holds.filter(hold => (hold.thread_id else entry.thread_id) == entry.thread_id)
+  Reasons {
+    keepers: Party.all.filter(party => entry.is_kept_by(party)),
+    hold_ids: covering.map(hold => hold.id),
+    reply_ids: entries.filter(reply => reply.parent_id == some(entry.id)).map(reply => reply.id),
+  }
+}
+
+// A coordinator is never left without an answer: whatever a cleanup spares has a reason, and words
+// that it spares have a keeper or a hold.
+pub proof fn what_is_spared_has_a_reason(entries: Outlines, holds: [Hold], entry: Outline) {
+  require entries.has(entry)
+
+  spec plan = cleanup(entries, holds)
+  spec why = reasons(entry, entries, holds)
+  spec has_claim = why.keepers.size > 0 or why.hold_ids.size > 0
+
+  claim plan.to_delete.has(entry.id) or has_claim or why.reply_ids.size > 0
+  claim entry.is_erased
+    or has_claim == not (plan.to_erase.has(entry.id) or plan.to_delete.has(entry.id))
+
+  prove if why.keepers.size > 0 { why.keepers.has(why.keepers[0]) }
+  prove if why.hold_ids.size > 0 { why.hold_ids.has(why.hold_ids[0]) }
+  prove has_claim == is_claimed(entry, holds)
+}
