@@ -191,6 +191,26 @@ pub Participant is verbs.Caller<Text> {
 
 pub fn Participant.notebook(self) -> Notebook { @writer.reader.notebook }
 
+pub fn Participant.check_active(self) {
+  if @notebook().ended_at is not none {
+    fail error.conflict("The match has ended.", code: "match_ended")
+  }
+}
+
+// Locks the notebook that a young person is carrying goals from, as well as the one they're in. An
+// active notebook is always locked before an ended one, so two of these can't deadlock.
+pub fn earlier_match(edit tx: Tx, person: Participant, notebook_id: Int) -> Reader {
+  if person.party != :young_person { fail error.forbidden() }
+  person.check_active()
+
+  rows = Notebook.rows().where("young_person_id = {person.id}")
+  if error.found(tx.find<Notebook>(rows, notebook_id)).ended_at is none {
+    fail error.conflict("The earlier match hasn't ended.", code: "match_active")
+  }
+
+  reader_of(tx.find_for_update<Notebook>(rows, notebook_id), person.id)
+}
+
 // A Reader who is the notebook's coordinator.
 pub check Overseer { pub readonly reader: Reader }
 

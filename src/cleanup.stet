@@ -14,7 +14,8 @@ pub fn destroy_unclaimed(edit tx: Tx, writer: Writer, thread_id: Int?) {
   entries = access.writable_entries(writer)
   tx.execute("delete from {entries} where id = any({plan.to_delete.keys()})")
   tx.execute("""
-    update {entries} set kind = null, author_id = null, text = null, written_at = null
+    update {entries}
+    set kind = null, author_id = null, text = null, written_at = null, carried_from = null
     where id = any({plan.to_erase.keys()})
     """)
 }

@@ -45,7 +45,8 @@ pub Migrations is db.Schema {
     ),
 
     // top_id is the goal or note that a reply is under. A placeholder has null in the four columns
-    // from kind to written_at.
+    // from kind to written_at. carried_from isn't a foreign key, since a carried goal may outlast
+    // its original.
     db.step(
       "create_entry",
       """
@@ -59,6 +60,7 @@ pub Migrations is db.Schema {
           author_id bigint references account,
           text text,
           written_at timestamptz default now(),
+          carried_from bigint check (carried_from is null or kind is not distinct from 'goal'),
           is_kept_by_mentor boolean not null default true,
           is_kept_by_young_person boolean not null default true,
           unique (notebook_id, thread_id, id),
@@ -69,7 +71,9 @@ pub Migrations is db.Schema {
           constraint whole_or_empty check (num_nulls(kind, author_id, text, written_at) in (0, 4)),
           constraint kept_is_whole
             check (text is not null or not (is_kept_by_mentor or is_kept_by_young_person)));
-        create index entry_by_parent on entry (parent_id)
+        create index entry_by_parent on entry (parent_id);
+        create unique index carried_once on entry (notebook_id, carried_from)
+          where carried_from is not null and is_kept_by_young_person
         """,
     ),
 
@@ -143,6 +147,20 @@ pub Migrations is db.Schema {
         or exists (select 1 from hold
           where hold.notebook_id = entry.notebook_id and hold.released_at is null
             and (hold.thread_id is null or hold.thread_id = entry.thread_id))
+        """,
+    ),
+    db_rules.on_insert(
+      "only_own_kept_goals_are_carried",
+      "entry",
+      """
+        new.carried_from is null or exists (
+          select 1 from entry original
+          join notebook earlier on earlier.id = original.notebook_id
+          join notebook later on later.young_person_id = earlier.young_person_id
+          where original.id = new.carried_from and later.id = new.notebook_id
+            and original.kind = 'goal' and original.is_kept_by_young_person
+            and original.text = new.text and earlier.ended_at is not null
+            and new.author_id = later.young_person_id)
         """,
     ),
   ]

@@ -68,3 +68,16 @@ test "the database protects a held entry, and refuses a release that leaves it b
       .contains("entry_has_a_reason")
   })
 }
+
+test "the database refuses a note that's passed off as a carried goal" {
+  with_match((cleo, mo, yara) => {
+    note = mo.note("met")
+    cleo.end_match()
+    next = scene.rematched(cleo, yara).young
+    expect refusal("""
+      insert into entry (notebook_id, kind, author_id, text, carried_from)
+      values ({next.notebook_id}, 'goal', {yara.person.id}, 'met', {note})
+      """)
+      .contains("only_own_kept_goals_are_carried")
+  })
+}

@@ -73,7 +73,7 @@ test "participants can't see, place or release holds" {
 
 test "a hold belongs to one notebook" {
   with_match((cleo, mo, yara) => {
-    other = scene.matched(cleo.person, scene.add_person("nia", "mentor"), yara.person).coordinator
+    other = scene.rematched(cleo, yara).coordinator
     (note, hold) = (mo.note("met"), other.hold(none))
     expect other.try_hold(note).status() == 404
     expect cleo.post("/holds/{hold}/release").status() == 404

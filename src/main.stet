@@ -10,6 +10,7 @@ import server/db { Db, Tx }
 import server/http
 import ./access { Role }
 import ./accounts
+import ./carrying
 import ./database
 import ./holds
 import ./keeping
@@ -26,6 +27,7 @@ fn add_routes(edit router: http.Router<Text>) {
   keeping.add_routes(edit router)
   holds.add_routes(edit router)
   why.add_routes(edit router)
+  carrying.add_routes(edit router)
   router.health("/healthz", () => true)
 }
 

@@ -24,6 +24,7 @@ data Whole is Row {
   author_id: Int,
   text: Text,
   written_at: Moment,
+  is_carried: Bool,
 }
 
 Whole is Json { writes_null = true }
@@ -54,7 +55,7 @@ fn list_entries(reader: Reader, edit tx: Tx, paging: owned.Wanted<100>) -> Page<
 
   whole_ids = page.items.map(entry => entry.id).filter(id => view.whole.has(id))
   found = tx.all<Whole>("""
-    select * from {access.readable_entries(reader)}
+    select *, carried_from is not null as is_carried from {access.readable_entries(reader)}
     where id = any({whole_ids})
       and kind is not null and author_id is not null and text is not null and written_at is not null
     """)

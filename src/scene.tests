@@ -129,3 +129,18 @@ pub fn Seat.try_hold(self, entry_id: Int?) -> Reply {
 
 pub fn Seat.hold(self, entry_id: Int?) -> Int { @try_hold(entry_id).int_at("id") }
 pub fn Seat.release(self, hold_id: Int) { expect @post("/holds/{hold_id}/release").status() == 204 }
+
+// Matches the same young person with a new mentor.
+pub fn rematched(coordinator: Seat, young: Seat) -> Trio {
+  matched(coordinator.person, add_person("new mentor", "mentor"), young.person)
+}
+
+pub fn Seat.try_carry(self, from: Seat, goal_ids: [Int]) -> Reply {
+  body = json.object().put("from_notebook_id", from.notebook_id).put("goal_ids", goal_ids)
+  @post("/carried-goals", body.finish())
+}
+
+// Returns the id of the goal's copy.
+pub fn Seat.carry(self, from: Seat, goal_id: Int) -> Int {
+  @try_carry(from, [goal_id]).int_at("items.0.id")
+}

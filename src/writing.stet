@@ -6,7 +6,7 @@ import server/db { Tx }
 import server/http { Created }
 import server/row
 import server/verbs { Verbs }
-import ./access { Notebook, Participant }
+import ./access { Participant }
 import ./accounts { Added }
 import ./reading { Kind }
 
@@ -34,19 +34,22 @@ fn add_reply(author: Participant, edit tx: Tx, entry_id: Int, new: NewReply) -> 
   Created(add(edit tx, author, Draft { kind: :reply, text: new.text, parent_id: entry_id, top_id }))
 }
 
-pub data Draft { kind: Kind, text: Text, parent_id: Int? = none, top_id: Int? = none }
+pub data Draft {
+  kind: Kind,
+  text: Text,
+  parent_id: Int? = none,
+  top_id: Int? = none,
+  carried_from: Int? = none,
+}
 
 pub fn add(edit tx: Tx, author: Participant, draft: Draft) -> Added {
-  if author.notebook().ended_at is not none {
-    fail error.conflict("The match has ended.", code: "match_ended")
-  }
-
+  author.check_active()
   use_quota(edit tx, author)
   row.required(tx.execute_one<Added>("""
     insert into {access.writable_entries(author.writer)}
-      (notebook_id, parent_id, top_id, kind, author_id, text)
+      (notebook_id, parent_id, top_id, kind, author_id, text, carried_from)
     values ({author.notebook().id}, {draft.parent_id}, {draft.top_id}, {draft.kind}, {author.id},
-      {draft.text})
+      {draft.text}, {draft.carried_from})
     returning id
     """))
 }

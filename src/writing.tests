@@ -37,7 +37,7 @@ test "a coordinator doesn't write, and nobody does after the match" {
 
 test "a reply can't reach into another notebook of the same person" {
   with_match((cleo, _, yara) => {
-    other = scene.matched(cleo.person, scene.add_person("nia", "mentor"), yara.person)
+    other = scene.rematched(cleo, yara)
     expect other.young.try_reply(yara.goal("swim"), "hi").status() == 404
   })
 }
