@@ -133,6 +133,9 @@ pub fn overseen_notebooks(coordinator: Coordinator) -> sql.Writable<Notebook, sq
   Notebook.rows().restrict_to("coordinator_id = {coordinator.id()}")
 }
 
+// For a handover. The admin has no way to a notebook's entries.
+pub fn all_notebooks(_: Admin) -> sql.Writable<Notebook, sql.Everyone> { Notebook.rows() }
+
 pub data InNotebook { notebook_id: Int }
 
 // One of the three people of the notebook in the path. To anyone else, it doesn't exist.

@@ -5,7 +5,7 @@ import server/db { Page, Tx }
 import server/http { Created, SignedIn }
 import server/owned
 import server/verbs { Verbs }
-import ./access { Coordinator, Notebook, Reader, Role, Writer }
+import ./access { Admin, Coordinator, Notebook, Reader, Role, Writer }
 import ./accounts { Account, Added }
 
 pub fn add_routes(edit router: http.Router<Text>) {
@@ -14,6 +14,7 @@ pub fn add_routes(edit router: http.Router<Text>) {
   router.query("GET /notebooks/:notebook_id", show_notebook)
   router.query("GET /notebooks/:notebook_id/people", list_people)
   router.change("POST /notebooks/:notebook_id/end", end_match)
+  router.change("PUT /notebooks/:notebook_id/coordinator", hand_over)
 }
 
 data NewMatch is Json { mentor_id: Int, young_person_id: Int }
@@ -48,4 +49,21 @@ fn list_people(reader: Reader, edit tx: Tx, paging: owned.Wanted<100>) -> Page<A
 // Any of the three may end a match. That takes nothing away from anyone.
 fn end_match(writer: Writer, edit tx: Tx) {
   tx.execute("update {access.locked_notebook(writer)} set ended_at = now() where ended_at is null")
+}
+
+data Handover is Json { coordinator_id: Int }
+
+// Without this, a coordinator who left would leave holds that nobody could release.
+fn hand_over(admin: Admin, edit tx: Tx, notebook_id: Int, new: Handover) {
+  check_role(
+    edit tx,
+    http.caller_of_staff(admin),
+    "coordinator_id",
+    new.coordinator_id,
+    :coordinator,
+  )
+  tx.must_change("""
+    update {access.all_notebooks(admin)} set coordinator_id = {new.coordinator_id}
+    where id = {notebook_id}
+    """)
 }

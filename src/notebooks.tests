@@ -51,3 +51,19 @@ test "any of the three ends a match, and ending it again changes nothing" {
     expect cleo.get("").text_at("ended_at") == ended_at
   })
 }
+
+test "the admin hands a notebook and its holds to another coordinator" {
+  with_match((cleo, mo, _) => {
+    hold = cleo.hold(none)
+    dev = Seat { ..copy cleo, person: add_person("dev", "coordinator") }
+    path = cleo.path("/coordinator")
+    to_dev = json.object().put("coordinator_id", dev.person.id).finish()
+    to_mentor = json.object().put("coordinator_id", mo.person.id).finish()
+    for seat in [cleo, dev, mo] { expect seat.person.client.put(path, to_dev).status() == 403 }
+    expect scene.admin().put(path, to_mentor).status() == 400
+
+    expect scene.admin().put(path, to_dev).status() == 204
+    expect cleo.get("/entries").status() == 404
+    dev.release(hold)
+  })
+}
