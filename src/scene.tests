@@ -124,7 +124,7 @@ pub fn Seat.keep(self, ids: [Int]) { expect @try_keep(ids).status() == 204 }
 
 // Holds an entry's thread, or given none, the whole notebook.
 pub fn Seat.try_hold(self, entry_id: Int?) -> Reply {
-  @post("/holds", json.object().put("reason", "a worry").put("entry_id", entry_id).finish())
+  @post("/holds", json.object().put("reason", "a safety worry").put("entry_id", entry_id).finish())
 }
 
 pub fn Seat.hold(self, entry_id: Int?) -> Int { @try_hold(entry_id).int_at("id") }
