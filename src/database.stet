@@ -53,7 +53,7 @@ pub Migrations is db.Schema {
         create table entry (
           id bigserial primary key,
           notebook_id bigint not null references notebook,
-          parent_id bigint check (parent_id < id),
+          parent_id bigint references entry check (parent_id < id),
           top_id bigint,
           thread_id bigint not null generated always as (coalesce(top_id, id)) stored,
           kind text check (kind in ('goal', 'note', 'reply')),
@@ -63,17 +63,27 @@ pub Migrations is db.Schema {
           carried_from bigint check (carried_from is null or kind is not distinct from 'goal'),
           is_kept_by_mentor boolean not null default true,
           is_kept_by_young_person boolean not null default true,
-          unique (notebook_id, thread_id, id),
-          foreign key (notebook_id, thread_id, parent_id)
-            references entry (notebook_id, thread_id, id),
           check ((parent_id is null) = (top_id is null)),
           check ((parent_id is null) = (kind <> 'reply')),
           constraint whole_or_empty check (num_nulls(kind, author_id, text, written_at) in (0, 4)),
           constraint kept_is_whole
             check (text is not null or not (is_kept_by_mentor or is_kept_by_young_person)));
+        create index entry_by_thread on entry (notebook_id, thread_id);
         create index entry_by_parent on entry (parent_id);
         create unique index carried_once on entry (notebook_id, carried_from)
           where carried_from is not null and is_kept_by_young_person
+        """,
+    ),
+
+    // A foreign key on all three columns could say this, but Postgres then searches the whole
+    // thread for each row that's deleted.
+    db_rules.on_insert(
+      "reply_is_in_its_parents_thread",
+      "entry",
+      """
+        new.parent_id is null or (
+          select parent.notebook_id = new.notebook_id and parent.thread_id = new.thread_id
+          from entry parent where parent.id = new.parent_id)
         """,
     ),
 

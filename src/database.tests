@@ -81,3 +81,17 @@ test "the database refuses a note that's passed off as a carried goal" {
       .contains("only_own_kept_goals_are_carried")
   })
 }
+
+test "the database keeps a reply in its parent's notebook and thread" {
+  with_match((cleo, mo, yara) => {
+    (note, other_note) = (mo.note("met"), mo.note("other"))
+    other_notebook = scene.rematched(cleo, yara).young.notebook_id
+    for (notebook_id, top_id) in [(other_notebook, note), (mo.notebook_id, other_note)] {
+      expect refusal("""
+        insert into entry (notebook_id, parent_id, top_id, kind, author_id, text)
+        values ({notebook_id}, {note}, {top_id}, 'reply', {yara.person.id}, 'hi')
+        """)
+        .contains("reply_is_in_its_parents_thread")
+    }
+  })
+}

@@ -37,6 +37,7 @@ type Shown = whole(Whole) | placeholder(Placeholder)
 Shown is Json { tag = :member("state") }
 
 pub fn load_outlines(edit tx: Tx, rows: sql.Rows<Outline>) -> Outlines {
+  // allow(slow-guard): it's one pass over rows that were just read, and the proofs rely on it.
   tx.all<Outline>("select * from {rows} order by id")
 }
 

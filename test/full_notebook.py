@@ -1,0 +1,109 @@
+#!/usr/bin/env python3
+"""Takes the built server through a notebook that's as full as the limits allow."""
+import http.client
+import json
+import os
+import secrets
+import subprocess
+import time
+
+QUOTA = 5_000
+LONGEST = "\U0001f600" * 10_000
+ADMIN = secrets.token_hex(16)
+
+connection = http.client.HTTPConnection("127.0.0.1", int(os.environ["PORT"]), timeout=60)
+slowest = {}
+
+
+def call(token, method, path, body=None, status=200):
+    started = time.monotonic()
+    headers = {"authorization": f"Bearer {token}", "content-type": "application/json"}
+    connection.request(method, path, None if body is None else json.dumps(body), headers)
+    response = connection.getresponse()
+    text = response.read()
+    assert response.status == status, (method, path, response.status, text[:200])
+
+    parts = path.split("?")[0].split("/")
+    route = method + " " + "/".join("N" if part.isdigit() else part for part in parts)
+    slowest[route] = max(slowest.get(route, 0), time.monotonic() - started)
+    return json.loads(text) if text else None
+
+
+def wait_for_server():
+    for _ in range(300):
+        try:
+            return call(ADMIN, "GET", "/me")
+        except OSError:
+            connection.close()
+            time.sleep(0.1)
+    raise AssertionError("the server didn't start")
+
+
+def add_person(role):
+    id = call(ADMIN, "POST", "/accounts", {"name": role, "role": role}, 201)["id"]
+    return id, call(ADMIN, "POST", f"/accounts/{id}/token", status=201)["token"]
+
+
+def read_all(token, notebook):
+    page = call(token, "GET", f"{notebook}/entries")
+    entries = page["items"]
+    while page.get("next"):
+        page = call(token, "GET", f"{notebook}/entries?after={page['next']}")
+        entries += page["items"]
+    return entries
+
+
+def run():
+    _, cleo = add_person("coordinator")
+    young_id, yara = add_person("young_person")
+
+    def start_match():
+        mentor_id, token = add_person("mentor")
+        pair = {"mentor_id": mentor_id, "young_person_id": young_id}
+        return call(cleo, "POST", "/notebooks", pair, 201)["id"], token
+
+    first_id, mo = start_match()
+    first = f"/notebooks/{first_id}"
+
+    # A page of the longest goals, and then one chain of replies that uses up both quotas.
+    goal = {"kind": "goal", "text": LONGEST}
+    goals = [call([mo, yara][n % 2], "POST", f"{first}/entries", goal, 201)["id"] for n in range(100)]
+    chain = [goals[-1]]
+    for n in range(2 * QUOTA - len(goals)):
+        path = f"{first}/entries/{chain[-1]}/replies"
+        chain.append(call([mo, yara][n % 2], "POST", path, {"text": f"reply {n}"}, 201)["id"])
+    assert call(mo, "POST", f"{first}/entries", goal, 409)["code"] == "over_quota"
+
+    call(mo, "POST", f"{first}/end", status=204)
+    second_id, nia = start_match()
+    second = f"/notebooks/{second_id}"
+    carry = {"from_notebook_id": first_id, "goal_ids": goals}
+    call(yara, "POST", f"{second}/carried-goals", carry, 201)
+
+    # Under a hold, all is given up but the last reply.
+    hold = call(cleo, "POST", f"{first}/holds", {"reason": LONGEST}, 201)["id"]
+    call(mo, "POST", f"{first}/choice", {"keep": goals + chain + [0]}, 409)
+    call(mo, "POST", f"{first}/choice", {"keep": []}, 204)
+    call(yara, "POST", f"{first}/choice", {"keep": [chain[-1]]}, 204)
+    assert call(cleo, "GET", f"{first}/entries/{goals[0]}/why")["held_by"] == [hold]
+
+    # The release leaves a chain of placeholders, which one removal then takes away.
+    call(cleo, "POST", f"{first}/holds/{hold}/release", status=204)
+    states = [entry["state"] for entry in read_all(yara, first)]
+    assert states == ["placeholder"] * (len(chain) - 1) + ["whole"]
+    call(yara, "DELETE", f"{first}/entries/{chain[-1]}", status=204)
+    assert read_all(cleo, first) == []
+    assert [entry["text"] for entry in read_all(nia, second)] == [LONGEST] * 100
+
+
+server = subprocess.Popen(
+    [os.environ["PROGRAM"]], env={**os.environ, "ADMIN_TOKEN": ADMIN}, stderr=open("server.log", "w")
+)
+try:
+    wait_for_server()
+    run()
+finally:
+    server.terminate()
+    server.wait()
+    for route, seconds in slowest.items():
+        print(f"{seconds * 1000:7.0f} ms  {route}")
