@@ -21,3 +21,25 @@
 5. My new mentor sees exactly the goals that I carried over, and nothing else from my last match.
 6. Nobody but the two of us and our coordinator can read or change our notebook.
 7. A coordinator who asks why an entry still exists is told every reason, and only true ones.
+
+## Other rules
+
+- Both people keep a new entry, whoever wrote it. Nobody can edit one, and a removal can't be undone.
+- Removing an entry doesn't remove the replies to it. Nobody can reply to an entry that they've removed.
+- A placeholder has only its id and its parent's. Neither person is told what the other has removed.
+- Two people have one active match at a time, but each may have other matches.
+- A match that has ended can't be reopened or written in.
+- Each person chooses once, after the match, and may still remove single entries later. Keeping an
+  entry doesn't keep its replies. A choice that lists an entry they don't have changes nothing.
+- A thread is a goal or a note with all the replies under it. A hold also covers entries written
+  after it, and can't bring back what was already destroyed.
+- A hold lasts until it's released, and its record and reason stay afterward.
+- A goal can be carried only from an ended match to an active one, and only while the young person
+  keeps it. So one that they leave out of their choice can't be carried later.
+- A carried goal is a new entry, written by the young person. It and its original are kept, held
+  and destroyed separately. It can be carried to the same notebook again only after they remove it.
+- A request carries up to 100 goals, all or none.
+- An entry or a hold's reason has up to 10,000 characters. Each person may write 5,000 entries in a
+  notebook, counting carried goals and those since removed.
+- The admin has no route to a notebook's entries, but can make a token for anyone, so ADMIN_TOKEN is
+  as sensitive as the database.

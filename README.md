@@ -1,4 +1,85 @@
 # A Notebook With Two Owners
 
-A mentoring journal, as an HTTP service on Postgres. Either person can remove their side of a shared
-entry, and its words disappear for good only when nobody has a claim to them.
+A mentoring journal, as an HTTP service on Postgres 14 or later. A mentor and a young person share
+goals, meeting notes and replies, overseen by a coordinator. Either can remove their side of an
+entry, and its words disappear for good only when neither keeps it and no safety hold covers it.
+NOTES.md has the rules, and the choices that were made where SPEC.md is silent.
+
+## Running it
+
+    export ADMIN_TOKEN=$(openssl rand -hex 16)
+    stet run        # serves http://127.0.0.1:8080, on a development database
+    stet release    # writes a release to out/, which runs on the Postgres in DATABASE_URL
+
+HOST and PORT say where it listens, and HOSTS lists the names that it answers to. With the same
+ADMIN_TOKEN in another shell, and a new database:
+
+```sh
+api() { curl -s -X "$2" "127.0.0.1:8080$3" -H "Authorization: Bearer $1" ${4:+--json "$4"}; echo; }
+token() { api "$ADMIN_TOKEN" POST "/accounts/$1/token" | cut -d'"' -f4; }
+
+api "$ADMIN_TOKEN" POST /accounts '{"name": "Cleo", "role": "coordinator"}'   # {"id":2}
+api "$ADMIN_TOKEN" POST /accounts '{"name": "Mo", "role": "mentor"}'          # {"id":3}
+api "$ADMIN_TOKEN" POST /accounts '{"name": "Yara", "role": "young_person"}'  # {"id":4}
+cleo=$(token 2) mo=$(token 3) yara=$(token 4)
+
+api "$cleo" POST /notebooks '{"mentor_id": 3, "young_person_id": 4}'
+api "$yara" POST /notebooks/1/entries '{"kind": "goal", "text": "Learn to swim"}'
+api "$mo" POST /notebooks/1/entries/1/replies '{"text": "By June?"}'
+api "$yara" DELETE /notebooks/1/entries/1
+api "$yara" GET /notebooks/1/entries        # a placeholder, and Mo's reply
+api "$cleo" GET /notebooks/1/entries/1/why  # the mentor still keeps it
+```
+
+## Routes
+
+Callers send a bearer token. Below, `…` is `/notebooks/:id`, which is 404 to all but its three people.
+
+| Route | Who | Body, and what it does |
+|-|-|-|
+| `POST /accounts` | admin | `{name, role}`: `young_person`, `mentor` or `coordinator` |
+| `POST /accounts/:id/token` | admin | Returns a new token, and ends the last one |
+| `GET /accounts` | admin, coordinators | Lists everyone |
+| `GET /me`, `GET /notebooks` | anyone signed in | Their own account, and their notebooks |
+| `POST /notebooks` | coordinators | `{mentor_id, young_person_id}` starts a match |
+| `PUT …/coordinator` | admin | `{coordinator_id}` hands the notebook over |
+| `GET …`, `GET …/people` | all three | The match, and its people |
+| `GET …/entries` | all three | Their own view, oldest first. Each `state` is `whole` or `placeholder` |
+| `POST …/entries` | the two | `{kind, text}`: a `goal` or a `note` |
+| `POST …/entries/:id/replies` | the two | `{text}` |
+| `DELETE …/entries/:id` | the two | Removes their own side |
+| `POST …/end` | all three | Ends the match |
+| `POST …/choice` | the two | `{keep: [ids]}` removes their side of everything else |
+| `POST …/carried-goals` | young person | `{from_notebook_id, goal_ids}` copies goals into this notebook |
+| `POST …/holds` | its coordinator | `{reason, entry_id}` holds that entry's thread, or with no entry, the notebook |
+| `GET …/holds`, `POST …/holds/:id/release` | its coordinator | Lists holds, and ends one |
+| `GET …/entries/:id/why` | its coordinator | `{state, kept_by, held_by, holds_replies}` |
+| `GET /healthz` | anyone | Whether the server is up |
+
+A list is `{items, next}`, and takes `?limit=` (up to 100) and `?after=` (the last page's `next`).
+An error is `{error}`, with a `code` on a 409. A write that's retried with the same
+`idempotency-key` header is done once, apart from making a token.
+
+## How sure it is
+
+**Proved,** of the decisions in src/retention.stet, given the right entries and holds:
+- A cleanup never picks an entry that either person keeps or that a hold covers, and picks all other
+  words. It leaves a placeholder exactly where a reply stays.
+- A person's view has in full just the entries that they keep, and placeholders just above those.
+- A choice gives up exactly what the person has and didn't list, and is refused only if it lists
+  something that they don't have.
+- The reasons for an entry are exactly its keepers, holds and replies, and whatever a cleanup spares
+  has at least one.
+
+**Checked by the database at every commit:** a kept or held entry is never erased or deleted, words
+are never rewritten, a removed side never comes back, no entry is left without a reason, and a
+carried goal has the words of a goal that the same young person keeps in an ended match.
+
+**Only tested:** the SQL that loads and saves those decisions, including that a removal changes the
+caller's own side; the replies; sign-in and who may call each route; that a new mentor sees only
+what was carried; and races, retries and crashes. Generated histories are compared with a plain
+model, and test/full_notebook.py runs a notebook of 10,000 entries, whose slowest request took 1.3 s.
+
+"Destroyed" means gone from the tables. Postgres's own files and your backups keep old rows until
+they're reused or expire, and a write that had an idempotency key leaves a hash of its request for
+a day.
