@@ -214,7 +214,5 @@ pub proof fn what_is_spared_has_a_reason(entries: Outlines, holds: [Hold], entry
   claim entry.is_erased
     or has_claim == not (plan.to_erase.has(entry.id) or plan.to_delete.has(entry.id))
 
-  prove if why.keepers.size > 0 { why.keepers.has(why.keepers[0]) }
-  prove if why.hold_ids.size > 0 { why.hold_ids.has(why.hold_ids[0]) }
   prove has_claim == is_claimed(entry, holds)
 }
