@@ -173,5 +173,60 @@ pub Migrations is db.Schema {
             and new.author_id = later.young_person_id)
         """,
     ),
+
+    // A hold's record is evidence, so all that can ever happen to it is one release.
+    db_rules.on_delete("hold_is_never_deleted", "hold", "false"),
+    db_rules.on_update(
+      "hold_is_only_released_once",
+      "hold",
+      """
+        old.released_at is null
+        and new.id = old.id and new.notebook_id = old.notebook_id and new.reason = old.reason
+        and new.entry_id is not distinct from old.entry_id
+        and new.thread_id is not distinct from old.thread_id
+        and new.placed_by = old.placed_by and new.placed_at = old.placed_at
+        """,
+    ),
+
+    // A match only goes forward: it's active, it ends, and then each person chooses.
+    db_rules.on_update(
+      "ended_match_stays_ended",
+      "notebook",
+      "old.ended_at is null or new.ended_at = old.ended_at",
+    ),
+    db_rules.on_insert(
+      "ended_match_is_never_written_in",
+      "entry",
+      "(select ended_at is null from notebook where notebook.id = new.notebook_id)",
+    ),
+    db_rules.on_update(
+      "choice_follows_the_end_and_is_final",
+      "notebook",
+      """
+        new.has_mentor_chosen >= old.has_mentor_chosen
+        and new.has_young_person_chosen >= old.has_young_person_chosen
+        and (new.ended_at is not null or not (new.has_mentor_chosen or new.has_young_person_chosen))
+        """,
+    ),
+
+    // Without these, an update could give a new mentor the last one's notes, or take an entry out
+    // from under a hold, and break none of the rules above.
+    db_rules.on_update(
+      "match_keeps_its_two_people",
+      "notebook",
+      "new.mentor_id = old.mentor_id and new.young_person_id = old.young_person_id",
+    ),
+    db_rules.on_update(
+      "entry_is_never_moved_or_relabeled",
+      "entry",
+      """
+        new.id = old.id and new.notebook_id = old.notebook_id
+        and new.parent_id is not distinct from old.parent_id
+        and new.top_id is not distinct from old.top_id
+        and (new.text is null or (
+          new.kind = old.kind and new.author_id = old.author_id and new.written_at = old.written_at
+          and new.carried_from is not distinct from old.carried_from))
+        """,
+    ),
   ]
 }

@@ -95,3 +95,70 @@ test "the database keeps a reply in its parent's notebook and thread" {
     }
   })
 }
+
+test "the database keeps a hold's record as it was placed, and as it was released" {
+  with_match((cleo, mo, yara) => {
+    hold = cleo.hold(mo.note("met"))
+    other_notebook = scene.rematched(cleo, yara).young.notebook_id
+    rule = "hold_is_only_released_once"
+    expect refusal("delete from hold").contains("hold_is_never_deleted")
+    expect refusal("update hold set reason = 'nothing'").contains(rule)
+    expect refusal("update hold set thread_id = thread_id + 1").contains(rule)
+    expect refusal("update hold set notebook_id = {other_notebook}").contains(rule)
+    expect refusal("update hold set placed_by = {mo.person.id}").contains(rule)
+
+    cleo.release(hold)
+    expect refusal("delete from hold").contains("hold_is_never_deleted")
+    expect refusal("update hold set released_by = null, released_at = null").contains(rule)
+  })
+}
+
+test "the database refuses to reopen an ended match, or to write in it" {
+  with_match((cleo, mo, _) => {
+    cleo.end_match()
+    expect refusal("update notebook set ended_at = null").contains("ended_match_stays_ended")
+    expect refusal("update notebook set ended_at = started_at").contains("ended_match_stays_ended")
+    expect refusal("""
+      insert into entry (id, notebook_id, kind, author_id, text)
+      values (1, {mo.notebook_id}, 'note', {mo.person.id}, 'late')
+      """)
+      .contains("ended_match_is_never_written_in")
+  })
+}
+
+test "the database refuses a choice before the end, and never forgets one" {
+  with_match((cleo, mo, yara) => {
+    rule = "choice_follows_the_end_and_is_final"
+    expect refusal("update notebook set has_mentor_chosen = true").contains(rule)
+    expect refusal("update notebook set has_young_person_chosen = true").contains(rule)
+
+    cleo.end_match()
+    for seat in [mo, yara] { seat.keep([]) }
+    expect refusal("update notebook set has_mentor_chosen = false").contains(rule)
+    expect refusal("update notebook set has_young_person_chosen = false").contains(rule)
+  })
+}
+
+test "the database refuses to give a new mentor the last one's notebook or notes" {
+  with_match((cleo, mo, yara) => {
+    _ = mo.note("met")
+    next = scene.rematched(cleo, yara).mentor
+    expect refusal("update notebook set mentor_id = {cleo.person.id} where id = {mo.notebook_id}")
+      .contains("match_keeps_its_two_people")
+
+    rule = "entry_is_never_moved_or_relabeled"
+    expect refusal("update entry set notebook_id = {next.notebook_id}").contains(rule)
+    expect refusal("update entry set kind = 'goal'").contains(rule)
+    expect refusal("update entry set author_id = {yara.person.id}").contains(rule)
+  })
+}
+
+test "the database refuses to move a reply out of a held thread" {
+  with_match((cleo, mo, _) => {
+    (note, other) = (mo.note("met"), mo.note("other"))
+    worrying = mo.reply(note, "worrying")
+    _ = cleo.hold(worrying)
+    expect refusal("update entry set parent_id = {other}, top_id = {other} where id = {worrying}")
+      .contains("entry_is_never_moved_or_relabeled")
+  })
+}
