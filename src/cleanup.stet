@@ -15,7 +15,8 @@ pub fn destroy_unclaimed(edit tx: Tx, writer: Writer, thread_id: Int?) {
   tx.execute("delete from {entries} where id = any({plan.to_delete.keys()})")
   tx.execute("""
     update {entries}
-    set kind = null, author_id = null, text = null, written_at = null, carried_from = null
+    set kind = null, author_id = null, text = null, written_at = null, carried_from = null,
+      last_removed_by = null
     where id = any({plan.to_erase.keys()})
     """)
 }

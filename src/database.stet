@@ -228,5 +228,29 @@ pub Migrations is db.Schema {
           and new.carried_from is not distinct from old.carried_from))
         """,
     ),
+
+    // Whatever takes a side has to say who asked. The value that an earlier removal left is the
+    // other person's, so a statement that doesn't say is refused, as an older build's would be.
+    db.step("add_entry_last_removed_by", "alter table entry add column last_removed_by bigint"),
+    db_rules.on_update(
+      "side_is_only_removed_by_its_owner",
+      "entry",
+      """
+        exists (select 1 from notebook where notebook.id = old.notebook_id
+          and (new.is_kept_by_mentor = old.is_kept_by_mentor
+            or new.last_removed_by = notebook.mentor_id)
+          and (new.is_kept_by_young_person = old.is_kept_by_young_person
+            or new.last_removed_by = notebook.young_person_id))
+        """,
+    ).block_rollback(),
+    db_rules.on_insert(
+      "new_entry_is_by_one_and_kept_by_both",
+      "entry",
+      """
+        new.is_kept_by_mentor and new.is_kept_by_young_person and new.last_removed_by is null
+        and exists (select 1 from notebook where notebook.id = new.notebook_id
+          and new.author_id in (notebook.mentor_id, notebook.young_person_id))
+        """,
+    ),
   ]
 }

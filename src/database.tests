@@ -162,3 +162,47 @@ test "the database refuses to move a reply out of a held thread" {
       .contains("entry_is_never_moved_or_relabeled")
   })
 }
+
+test "the database lets each person take their own side, and nobody else take it" {
+  with_match((cleo, mo, yara) => {
+    _ = mo.note("met")
+    new_mentor = scene.rematched(cleo, yara).mentor
+    (owner, other, is_mentor) = each((mo, yara, true), (yara, mo, false))
+    for by in [some(other), some(cleo), some(new_mentor), none] {
+      expect refusal(take_side(is_mentor, by.map(seat => seat.person.id)))
+        .contains("side_is_only_removed_by_its_owner")
+    }
+
+    execute(take_side(is_mentor, owner.person.id))
+    expect owner.sees() == [] and other.sees() == ["met"]
+  })
+}
+
+fn take_side(is_mentor: Bool, by: Int?) -> sql.Statement {
+  if is_mentor {
+    "update entry set is_kept_by_mentor = false, last_removed_by = {by}"
+  } else {
+    "update entry set is_kept_by_young_person = false, last_removed_by = {by}"
+  }
+}
+
+test "the database refuses a removal that goes on to take the other side" {
+  with_match((cleo, mo, _) => {
+    _ = cleo.hold(none)  // so that the entry would still have a reason
+    mo.remove(mo.note("met"))
+    expect refusal("update entry set is_kept_by_young_person = false")
+      .contains("side_is_only_removed_by_its_owner")
+  })
+}
+
+test "the database refuses a new entry that's by a third person, or that one of the two lacks" {
+  with_match((cleo, mo, _) => {
+    for (author, is_shared) in [(cleo, true), (mo, false)] {
+      expect refusal("""
+        insert into entry (id, notebook_id, kind, author_id, text, is_kept_by_young_person)
+        values (1, {mo.notebook_id}, 'note', {author.person.id}, 'hi', {is_shared})
+        """)
+        .contains("new_entry_is_by_one_and_kept_by_both")
+    }
+  })
+}

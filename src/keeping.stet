@@ -49,10 +49,17 @@ fn choose(person: Participant, edit tx: Tx, choice: Choice) {
   cleanup.destroy_unclaimed(edit tx, person.writer, none)
 }
 
+// The database refuses this unless the side that it takes belongs to `last_removed_by`.
 fn give_up(edit tx: Tx, person: Participant, ids: [Int]) {
   entries = access.writable_entries(person.writer)
   tx.execute(match person.party {
-    :mentor => "update {entries} set is_kept_by_mentor = false where id = any({ids})"
-    :young_person => "update {entries} set is_kept_by_young_person = false where id = any({ids})"
+    :mentor => """
+      update {entries} set is_kept_by_mentor = false, last_removed_by = {person.id}
+      where id = any({ids})
+      """
+    :young_person => """
+      update {entries} set is_kept_by_young_person = false, last_removed_by = {person.id}
+      where id = any({ids})
+      """
   })
 }
