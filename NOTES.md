@@ -38,6 +38,8 @@
   keeps it. So one that they leave out of their choice can't be carried later.
 - A carried goal is a new entry, written by the young person. It and its original are kept, held
   and destroyed separately. It can be carried to the same notebook again only after they remove it.
+- Entries' ids count up from a range that their notebook reserved, so they say nothing of how much
+  was written in any other. Those from before this rule keep the ids that they had.
 - A request carries up to 100 goals, all or none.
 - An entry or a hold's reason has up to 10,000 characters. Each person may write 5,000 entries in a
   notebook, counting carried goals and those since removed.

@@ -252,5 +252,35 @@ pub Migrations is db.Schema {
           and new.author_id in (notebook.mentor_id, notebook.young_person_id))
         """,
     ),
+
+    // Ids from one shared counter would tell a new mentor how much was written in other notebooks.
+    // So each notebook reserves enough ids for both quotas, and hands them out by its own count.
+    db.step(
+      "stop_sharing_entry_ids",
+      """
+        alter table entry alter column id drop default;
+        alter sequence entry_id_seq increment by 10000
+        """,
+    ).block_rollback(),
+    db.step(
+      "add_notebook_first_entry_id",
+      """
+        alter table notebook add column first_entry_id bigint;
+        alter table notebook alter column first_entry_id set default nextval('entry_id_seq');
+        update notebook set first_entry_id = default
+        """,
+    ),
+    db.step(
+      "require_notebook_first_entry_id",
+      "alter table notebook alter column first_entry_id set not null",
+    ),
+    db_rules.on_insert(
+      "entry_id_is_from_its_own_notebook",
+      "entry",
+      """
+        (select new.id - first_entry_id between 0 and 9999
+          from notebook where notebook.id = new.notebook_id)
+        """,
+    ),
   ]
 }

@@ -1,8 +1,11 @@
 // No route should send these statements, so they go straight to the database.
 import keys
 import sql
+import server/db { Schema }
 import server/scenarios
-import ./scene { execute, stored, with_match }
+import server/test_db
+import ./main
+import ./scene { Seat, execute, stored, with_match }
 
 with scenarios
 with keys.Keys, KeyChecks = scene.test_keys()
@@ -12,6 +15,9 @@ fn refusal(statement: sql.Statement) -> Text {
   execute(statement) catch e { return e.operator_message() }
   "it was saved"
 }
+
+// The last of the ids that a notebook reserves.
+fn unused_id(notebook_id: Int) -> Int { notebook_id * 10_000 }
 
 test "the database protects an entry that one person keeps" {
   with_match((_, mo, _) => {
@@ -75,8 +81,8 @@ test "the database refuses a note that's passed off as a carried goal" {
     cleo.end_match()
     next = scene.rematched(cleo, yara).young
     expect refusal("""
-      insert into entry (notebook_id, kind, author_id, text, carried_from)
-      values ({next.notebook_id}, 'goal', {yara.person.id}, 'met', {note})
+      insert into entry (id, notebook_id, kind, author_id, text, carried_from)
+      values ({unused_id(next.notebook_id)}, {next.notebook_id}, 'goal', {yara.person.id}, 'met', {note})
       """)
       .contains("only_own_kept_goals_are_carried")
   })
@@ -88,8 +94,9 @@ test "the database keeps a reply in its parent's notebook and thread" {
     other_notebook = scene.rematched(cleo, yara).young.notebook_id
     for (notebook_id, top_id) in [(other_notebook, note), (mo.notebook_id, other_note)] {
       expect refusal("""
-        insert into entry (notebook_id, parent_id, top_id, kind, author_id, text)
-        values ({notebook_id}, {note}, {top_id}, 'reply', {yara.person.id}, 'hi')
+        insert into entry (id, notebook_id, parent_id, top_id, kind, author_id, text)
+        values ({unused_id(notebook_id)}, {notebook_id}, {note}, {top_id}, 'reply',
+          {yara.person.id}, 'hi')
         """)
         .contains("reply_is_in_its_parents_thread")
     }
@@ -204,5 +211,44 @@ test "the database refuses a new entry that's by a third person, or that one of 
         """)
         .contains("new_entry_is_by_one_and_kept_by_both")
     }
+  })
+}
+
+test "the database refuses an id that another notebook may have reserved" {
+  with_match((_, mo, _) => {
+    for id in [0, unused_id(mo.notebook_id) + 1] {
+      expect refusal("""
+        insert into entry (id, notebook_id, kind, author_id, text)
+        values ({id}, {mo.notebook_id}, 'note', {mo.person.id}, 'hi')
+        """)
+        .contains("entry_id_is_from_its_own_notebook")
+    }
+  })
+}
+
+// The first release had this many steps, and took every entry's id from one counter.
+const first_release_steps = 14
+
+const first_release_rows: Sql = """
+  insert into account (name, role)
+    values ('cleo', 'coordinator'), ('mo', 'mentor'), ('nia', 'mentor'), ('yara', 'young_person');
+  insert into notebook (coordinator_id, mentor_id, young_person_id, written_by_young_person)
+    values (2, 3, 5, 1), (2, 4, 5, 1);
+  insert into entry (notebook_id, kind, author_id, text, is_kept_by_mentor)
+    values (1, 'goal', 5, 'old', false), (2, 'goal', 5, 'old', true)
+  """
+
+test "notebooks from the first release go on working after an upgrade" {
+  steps = Migrations.steps[..first_release_steps]
+  test_db.run(main.main, steps, inserts: [first_release_rows], () => {
+    yara = scene.sign_in("yara", 5)
+    for id in [1, 2] {
+      seat = Seat { person: yara, notebook_id: id }
+      _ = seat.reply(id, "new")
+      expect seat.sees() == ["old", "new"]
+      seat.remove(id)
+    }
+
+    expect stored() == ["-", "old", "new", "new"]
   })
 }

@@ -30,7 +30,10 @@ pub fn add_account(by: TestClient, name: Str, role: Str) -> Reply {
 pub data Person { id: Int, client: TestClient }
 
 pub fn add_person(name: Str, role: Str) -> Person {
-  id = add_account(admin(), name, role).int_at("id")
+  sign_in(name, add_account(admin(), name, role).int_at("id"))
+}
+
+pub fn sign_in(name: Str, id: Int) -> Person {
   Person { id, client: with_token(name, admin().post("/accounts/{id}/token", "").text_at("token")) }
 }
 

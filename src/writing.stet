@@ -2,6 +2,7 @@
 // There's no editing, since that would let one person wipe out words that the other keeps.
 import error
 import json { Json }
+import sql { Row }
 import server/db { Tx }
 import server/http { Created }
 import server/row
@@ -44,37 +45,45 @@ pub data Draft {
 
 pub fn add(edit tx: Tx, author: Participant, draft: Draft) -> Added {
   author.check_active()
-  use_quota(edit tx, author)
+  id = take_id(edit tx, author)
   row.required(tx.execute_one<Added>("""
     insert into {access.writable_entries(author.writer)}
-      (notebook_id, parent_id, top_id, kind, author_id, text, carried_from)
-    values ({author.notebook().id}, {draft.parent_id}, {draft.top_id}, {draft.kind}, {author.id},
-      {draft.text}, {draft.carried_from})
+      (id, notebook_id, parent_id, top_id, kind, author_id, text, carried_from)
+    values ({id}, {author.notebook().id}, {draft.parent_id}, {draft.top_id}, {draft.kind},
+      {author.id}, {draft.text}, {draft.carried_from})
     returning id
     """))
 }
 
+// A notebook reserves twice this many ids, so raising it takes a migration.
 const max_entries_per_author = 5_000
 
-// This counts what was ever written, and not what still exists, which would give away whether the
-// other person or a hold keeps a removed entry.
-fn use_quota(edit tx: Tx, author: Participant) {
+const latest_id: Sql = "first_entry_id + written_by_mentor + written_by_young_person - 1"
+
+data Counted is Row { written: Int, entry_id: Int }
+
+// Returns the new entry's id, and counts it against its author's quota. Both go by what was ever
+// written here, and not by what still exists, which would give away whether the other person or a
+// hold keeps a removed entry.
+fn take_id(edit tx: Tx, author: Participant) -> Int {
   notebook = access.locked_notebook(author.writer)
-  written = row.required(match author.party {
-    :mentor => tx.execute_one<Int>("""
+  counted = row.required(match author.party {
+    :mentor => tx.execute_one<Counted>("""
       update {notebook} set written_by_mentor = written_by_mentor + 1
-      returning written_by_mentor
+      returning written_by_mentor as written, {latest_id} as entry_id
       """)
-    :young_person => tx.execute_one<Int>("""
+    :young_person => tx.execute_one<Counted>("""
       update {notebook} set written_by_young_person = written_by_young_person + 1
-      returning written_by_young_person
+      returning written_by_young_person as written, {latest_id} as entry_id
       """)
   })
 
-  if written > max_entries_per_author {
+  if counted.written > max_entries_per_author {
     fail error.conflict(
       "You've written all the entries that a notebook allows.",
       code: "over_quota",
     )
   }
+
+  counted.entry_id
 }
