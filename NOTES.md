@@ -26,7 +26,8 @@
 
 - Both people keep a new entry, whoever wrote it. Nobody can edit one, and a removal can't be undone.
 - Removing an entry doesn't remove the replies to it. Nobody can reply to an entry that they've removed.
-- A placeholder has only its id and its parent's. Neither person is told what the other has removed.
+- A placeholder has only its id and its parent's. Neither person is told what the other has removed,
+  though each can see whether the other has made their choice.
 - Two people have one active match at a time, but each may have other matches.
 - A match that has ended can't be reopened or written in.
 - Each person chooses once, after the match, and may still remove single entries later. Keeping an
