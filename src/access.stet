@@ -141,6 +141,15 @@ pub data InNotebook { notebook_id: Int }
 // One of the three people of the notebook in the path. To anyone else, it doesn't exist.
 pub check Reader { pub readonly notebook: Notebook, pub readonly viewer: Viewer }
 
+// Whether the notebook's own row gives this reader's part to the person who signed in.
+pub spec fn Reader.is_seat_of(self, caller: SignedIn<Text>) -> Bool {
+  caller.id.to_int() == some(match @viewer {
+    :participant(:mentor) => @notebook.mentor_id
+    :participant(:young_person) => @notebook.young_person_id
+    :coordinator => @notebook.coordinator_id
+  })
+}
+
 fn reader_of(found: Notebook?, id: Int) -> Reader {
   notebook = error.found(found)
   viewer = error.found(notebook.viewer(id))
@@ -148,6 +157,8 @@ fn reader_of(found: Notebook?, id: Int) -> Reader {
 }
 
 fn open(edit tx: Tx, caller: SignedIn<Text>, notebook_id: Int) -> Reader {
+  claim if succeeds { result.is_seat_of(caller) }
+
   reader_of(tx.find<Notebook>(own_notebooks(caller), notebook_id), account_id(caller))
 }
 
@@ -164,6 +175,8 @@ pub Reader is verbs.Caller<Text> {
 pub check Writer { pub readonly reader: Reader }
 
 fn lock(edit tx: Tx, caller: SignedIn<Text>, notebook_id: Int) -> Writer {
+  claim if succeeds { result.reader.is_seat_of(caller) }
+
   id = account_id(caller)
   found = tx.one<Notebook>("select * from {notebooks_with(id)} where id = {notebook_id} for update")
   Writer { reader: reader_of(found, id) }

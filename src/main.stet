@@ -8,7 +8,7 @@ import system
 import server/config
 import server/db { Db, Tx }
 import server/http
-import ./access { Role }
+import ./access { Reader, Role }
 import ./accounts
 import ./carrying
 import ./database
@@ -18,6 +18,7 @@ import ./notebooks
 import ./reading
 import ./why
 import ./writing
+import ./cleanup
 
 fn add_routes(edit router: http.Router<Text>) {
   accounts.add_routes(edit router)
@@ -65,3 +66,64 @@ pub fn main() {
     }
   })
 }
+
+// ## Rules that are proved of every route, including any that's added later
+
+// Whoever sent this request is that notebook's mentor, young person or coordinator, as it says.
+spec fn is_caller(reader: Reader) -> Bool {
+  (any access.open(_, caller, _) returned _ { reader.is_seat_of(caller) })
+    or any access.lock(_, caller, _) returned _ { reader.is_seat_of(caller) }
+}
+
+// A request only reaches the entries of its caller's own notebooks. So nothing that a new mentor
+// sends can read the last mentor's, even to count its rows or to word a refusal.
+claim before access.outlines(reader) inside http.run_route { is_caller(reader) }
+claim before access.readable_entries(reader) inside http.run_route { is_caller(reader) }
+claim before access.writable_entries(writer) inside http.run_route { is_caller(writer.reader) }
+
+claim never uses access.entries_in except [
+  access.outlines,
+  access.readable_entries,
+  access.writable_entries,
+]
+
+// Entries are only ever added, given up or destroyed, and a caller only gives up their own side.
+claim never uses access.writable_entries except [
+  writing.add,
+  keeping.give_up,
+  cleanup.destroy_unclaimed,
+]
+
+claim before keeping.give_up(_, person, _) inside http.run_route {
+  any access.lock(_, caller, _) returned _ {
+    caller.id.to_int() == some(person.id)
+      and person.id == match person.party {
+        :mentor => person.writer.reader.notebook.mentor_id
+        :young_person => person.writer.reader.notebook.young_person_id
+      }
+  }
+}
+
+// Only a notebook's coordinator reaches its holds, apart from the cleanup, which returns nothing.
+spec fn is_its_coordinator(reader: Reader) -> Bool {
+  is_caller(reader) and reader.viewer == :coordinator
+}
+
+claim before access.readable_holds(overseer) inside http.run_route {
+  is_its_coordinator(overseer.reader)
+}
+
+claim before access.writable_holds(overseer) inside http.run_route {
+  is_its_coordinator(overseer.writer.reader)
+}
+
+claim before why.explain(overseer, _, _) inside http.run_route {
+  is_its_coordinator(overseer.reader)
+}
+
+claim never uses access.holds_in except [
+  access.readable_holds,
+  access.writable_holds,
+  why.explain,
+  cleanup.destroy_unclaimed,
+]

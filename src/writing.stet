@@ -44,6 +44,9 @@ pub data Draft {
 }
 
 pub fn add(edit tx: Tx, author: Participant, draft: Draft) -> Added {
+  // An ended match is never written in.
+  claim if author.notebook().ended_at is not none { fails and access.writable_entries never called }
+
   author.check_active()
   id = take_id(edit tx, author)
   row.required(tx.execute_one<Added>("""
