@@ -17,6 +17,10 @@ pub fn add_routes(edit router: http.Router<Text>) {
 
 // The replies to it are entries of their own, and stay.
 fn remove_entry(person: Participant, edit tx: Tx, entry_id: Int) {
+  claim before give_up(_, _, ids) { ids == [entry_id] }
+  claim if succeeds { give_up returned _ }
+  claim after give_up returned _ { cleanup.destroy_unclaimed called }
+
   thread_id = reading.thread_of_readable(edit tx, person.writer.reader, entry_id)
   give_up(edit tx, person, [entry_id])
   cleanup.destroy_unclaimed(edit tx, person.writer, thread_id)
@@ -26,6 +30,18 @@ fn remove_entry(person: Participant, edit tx: Tx, entry_id: Int) {
 data Choice is Json { keep: List<Int> }
 
 fn choose(person: Participant, edit tx: Tx, choice: Choice) {
+  // Nothing that they listed is given up, and nothing at all by an early or a second choice.
+  claim before give_up(_, _, ids) {
+    every id in choice.keep { not ids.has(id) }
+  }
+
+  claim if person.notebook().ended_at is none or person.notebook().has_chosen(person.party) {
+    give_up never called
+  }
+
+  claim if succeeds { give_up returned _ }
+  claim after give_up returned _ { cleanup.destroy_unclaimed(thread_id: none) called }
+
   notebook = person.notebook()
   if notebook.ended_at is none {
     fail error.conflict("The match hasn't ended.", code: "match_active")

@@ -19,6 +19,7 @@ import ./reading
 import ./why
 import ./writing
 import ./cleanup
+import ./retention
 
 fn add_routes(edit router: http.Router<Text>) {
   accounts.add_routes(edit router)
@@ -127,3 +128,6 @@ claim never uses access.holds_in except [
   why.explain,
   cleanup.destroy_unclaimed,
 ]
+
+// A cleanup is only planned by the function that's proved to pass whole threads and every hold.
+claim never uses retention.cleanup except [cleanup.destroy_unclaimed]

@@ -126,7 +126,7 @@ pub spec fn is_claimed(entry: Outline, holds: [Hold]) -> Bool {
 // The ids of the entries to turn into placeholders, and of those to delete outright.
 pub data Cleanup { to_erase: Set<Int>, to_delete: Set<Int> }
 
-// `entries` has to be made of whole threads.
+// `entries` may be a whole notebook, or whole threads of one (see whole_threads_are_enough).
 pub fn cleanup(entries: Outlines, holds: [Hold]) -> Cleanup {
   // Nothing that anyone keeps, or that a hold covers, is touched.
   claim every entry in entries {
@@ -172,6 +172,41 @@ pub fn cleanup(entries: Outlines, holds: [Hold]) -> Cleanup {
       staying.has(entry.id) and not claimed.has(entry.id) and not entry.is_erased
     }),
     to_delete: ids_where(entries, entry => not staying.has(entry.id)),
+  }
+}
+
+// The database's rule reply_is_in_its_parents_thread keeps this true.
+spec fn keeps_threads_apart(notebook: [Outline]) -> Bool {
+  every reply in notebook {
+    every parent in notebook {
+      if reply.parent_id == some(parent.id) { reply.thread_id == parent.thread_id }
+    }
+  }
+}
+
+spec fn are_whole_threads(threads: [Outline], notebook: [Outline]) -> Bool {
+  every entry in threads {
+    notebook.has(entry) and every other in notebook {
+      if other.thread_id == entry.thread_id { threads.has(other) }
+    }
+  }
+}
+
+// A plan that's made from whole threads harms nothing in the rest of the notebook, which it never
+// saw: no claimed entry is touched, and no reply loses its place.
+pub proof fn whole_threads_are_enough(notebook: Outlines, threads: Outlines, holds: [Hold]) {
+  require keeps_threads_apart(notebook), are_whole_threads(threads, notebook)
+
+  spec plan = cleanup(threads, holds)
+
+  claim every entry in notebook {
+    if is_claimed(entry, holds) {
+      not plan.to_erase.has(entry.id) and not plan.to_delete.has(entry.id)
+    }
+  }
+
+  claim every reply in notebook {
+    if reply.parent_id is some(id) and plan.to_delete.has(id) { plan.to_delete.has(reply.id) }
   }
 }
 
