@@ -88,6 +88,10 @@ claim never uses access.entries_in except [
   access.writable_entries,
 ]
 
+// Only carrying opens a second notebook, so its claims cover all that passes from one to another.
+claim never uses access.earlier_match except [carrying.carry_goals]
+claim never uses access.reader_of except [access.open, access.lock, access.earlier_match]
+
 // Entries are only ever added, given up or destroyed, and a caller only gives up their own side.
 claim never uses access.writable_entries except [
   writing.add,
