@@ -15,6 +15,7 @@ import ./database
 import ./holds
 import ./keeping
 import ./notebooks
+import ./privacy
 import ./reading
 import ./why
 import ./writing

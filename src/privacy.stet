@@ -1,0 +1,63 @@
+// Proves that a participant's view and choice don't depend on the other person's side, or on a
+// hold. Nothing calls this code. privacy.tests checks the same of whole replies.
+import ./retention { Outline, Outlines, Party, left_out, view }
+
+// Two states of one notebook, in which this person keeps the same entries. They may differ in what
+// the other keeps, and in which of the rest are held, erased or deleted.
+spec fn have_same_side(one: [Outline], other: [Outline], party: Party) -> Bool {
+  side_is_in(one, other, party) and side_is_in(other, one, party) and every entry in one {
+    every twin in other {
+      if twin.id == entry.id { twin.parent_id == entry.parent_id }
+    }
+  }
+}
+
+spec fn side_is_in(one: [Outline], other: [Outline], party: Party) -> Bool {
+  every entry in one {
+    if entry.is_kept_by(party) {
+      any twin in other { twin.id == entry.id and twin.is_kept_by(party) }
+    }
+  }
+}
+
+// A foreign key keeps this true.
+spec fn has_every_parent(entries: [Outline]) -> Bool {
+  every reply in entries {
+    if reply.parent_id is some(id) {
+      any parent in entries { parent.id == id }
+    }
+  }
+}
+
+// Whatever is shown in one state is shown in the other, and is whole in both or in neither.
+pub proof fn view_depends_only_on_own_side(one: Outlines, other: Outlines, party: Party, at: Size) {
+  require have_same_side(one, other, party), has_every_parent(other), at < one.size
+  decreases one.size - at
+
+  spec id = one[at].id
+  spec here = view(one, :participant(party))
+  spec there = view(other, :participant(party))
+
+  claim if here.shown.has(id) {
+    (any twin in other { twin.id == id })
+      and there.shown.has(id)
+      and there.whole.has(id) == here.whole.has(id)
+  }
+
+  // A placeholder is there for some later reply, which is shown in both.
+  if one.find_where(reply => reply.parent_id == some(id) and here.shown.has(reply.id))
+      is some(later) {
+    view_depends_only_on_own_side(one, other, party, later)
+  }
+}
+
+pub proof fn refusal_depends_only_on_own_side(
+  one: Outlines,
+  other: Outlines,
+  party: Party,
+  keep: Set<Int>,
+) {
+  require have_same_side(one, other, party)
+
+  claim (left_out(one, party, keep) is none) == (left_out(other, party, keep) is none)
+}
