@@ -147,3 +147,9 @@ pub fn Seat.try_carry(self, from: Seat, goal_ids: [Int]) -> Reply {
 pub fn Seat.carry(self, from: Seat, goal_id: Int) -> Int {
   @try_carry(from, [goal_id]).int_at("items.0.id")
 }
+
+// The admin's request, which isn't sent yet.
+pub fn Seat.handover_to(self, next: Person) -> scenarios.Call {
+  body = json.object().put("coordinator_id", next.id).finish()
+  admin().new_request("PUT", @path("/coordinator"), body)
+}

@@ -1,0 +1,295 @@
+// Runs histories of three notebooks on the real server and on a plain model, and compares all that
+// anyone can see: of one notebook after each step in it, and of them all at the end.
+import json { Json }
+import keys
+import server/scenarios
+import ./model { Entry, Hold, Model, Shown, Who, Why }
+import ./scene { Person, Seat, Trio }
+
+with scenarios
+with keys.Keys, KeyChecks = scene.test_keys()
+
+// This picks an entry or a hold by its position, going round if there are too few.
+type Pick = Int where 0 <= it < 8
+
+type Action =
+  | write(Who, is_goal: Bool)
+  | reply(Who, Pick)
+  | remove(Who, Pick)
+  | both_remove(Pick)
+  | hold(Pick?)
+  | release(Pick)
+  | end
+  | choose(Who, keep: [Bool; 8])
+  | end_and_choose(Who, keep: [Bool; 8])
+  | carry(source: Pairing, Pick, Pick)
+  | end_and_carry_each(source: Pairing)
+  | hand_over
+
+// The first two share a young person, and the first and the last share a mentor.
+type Pairing = mo_yara | nia_yara | mo_zed
+
+type Step = (Pairing, Action)
+
+// ## One notebook
+
+type Book { trio: Trio, model: Model = Model {} }
+
+fn Book.seat(self, who: Who?) -> Seat {
+  match who {
+    some(:mentor) => @trio.mentor
+    some(:young_person) => @trio.young
+    none => @trio.coordinator
+  }
+}
+
+fn Book.entry(self, pick: Pick) -> Entry { @model.entries[pick % @model.entries.size] }
+
+// Each step has a minute to itself, so times are compared by their minute.
+fn minute_of(time: Moment) -> Moment { Moment.from_ms(time.ms() / 60_000 * 60_000) }
+
+fn Book.new_entry(self, id: Int, who: Who, kind: Str, text: Str) -> Entry {
+  Entry { id, kind, author_id: @seat(who).person.id, text, written_at: minute_of(Clock.now()) }
+}
+
+fn Book.write(edit self, who: Who, kind: Str, parent: Entry?) {
+  text = "entry {@model.entries.size} of {@trio.young.notebook_id}"
+  reply = match parent {
+    some(entry) => @seat(who).try_reply(entry.id, text)
+    none => @seat(who).try_write(kind, text)
+  }
+
+  is_lost = parent is some(entry) and not entry.keepers.has(who)
+  expect reply.status() == if is_lost { 404 } else if @model.has_ended { 409 } else { 201 }
+  if reply.status() != 201 { return }
+  @model.entries.push(Entry {
+    ..@new_entry(reply.int_at("id"), who, kind, text),
+    parent: parent?.id,
+  })
+}
+
+fn Book.remove(edit self, who: Who, pick: Pick) {
+  entry = @entry(pick)
+  expect @seat(who).try_remove(entry.id).status() == if entry.keepers.has(who) { 204 } else { 404 }
+  _ = @model.entries[pick % @model.entries.size].keepers.swap_remove(who)
+}
+
+fn Book.hold(edit self, entry: Entry?) {
+  reply = @trio.coordinator.try_hold(entry?.id)
+  is_gone = entry is some(named) and not @model.is_shown(named, none)
+  expect reply.status() == if is_gone { 404 } else { 201 }
+  if is_gone { return }
+  placed_by = @trio.coordinator.person.id
+  @model.holds.push(Hold { id: reply.int_at("id"), entry_id: entry?.id, placed_by })
+}
+
+fn Book.release(edit self, pick: Pick) {
+  if @model.holds.is_empty() { return }
+  edit hold = @model.holds[pick % @model.holds.size]
+  @trio.coordinator.release(hold.id)
+  hold.released_by = hold.released_by else @trio.coordinator.person.id
+}
+
+fn Book.end(edit self, who: Who?) {
+  @seat(who).end_match()
+  @model.has_ended = true
+}
+
+// Unless they're careful, they also ask for entries that they no longer have.
+fn Book.choose(edit self, who: Who, wishes: [Bool; 8], is_careful: Bool) {
+  var keep = List<Int>(), is_refused = not @model.has_ended or @model.have_chosen.has(who)
+  for at, entry in @model.entries {
+    if not wishes[at % 8] or (is_careful and not entry.keepers.has(who)) { continue }
+    keep.push(entry.id)
+    if not entry.keepers.has(who) { is_refused = true }
+  }
+
+  expect @seat(who).try_keep(keep).status() == if is_refused { 409 } else { 204 }
+  if is_refused { return }
+  @model.have_chosen.add(who)
+  for edit entry in @model.entries {
+    if not keep.has(entry.id) { _ = entry.keepers.swap_remove(who) }
+  }
+}
+
+fn Book.can_take(self, entry: Entry) -> Bool {
+  entry.kind == "goal" and entry.keepers.has(:young_person) and not @model.entries.any(here => {
+    here.original == some(entry.id) and here.keepers.has(:young_person)
+  })
+}
+
+fn Book.carry(edit self, source: Book, ids: [Int]) {
+  reply = @trio.young.try_carry(source.trio.young, ids)
+  named = source.model.entries.filter(entry => ids.has(entry.id))
+  is_own = source.trio.young.person.id == @trio.young.person.id
+  is_valid = source.model.has_ended and named.all(entry => @can_take(entry))
+  expect reply.status()
+    == if @model.has_ended { 409 } else if not is_own { 404 } else if is_valid { 201 } else { 409 }
+
+  if reply.status() != 201 { return }
+  for at, goal in named {
+    copied = @new_entry(reply.int_at("items.{at}.id"), :young_person, "goal", goal.text)
+    @model.entries.push(Entry { ..copied, original: goal.id })
+  }
+}
+
+data Page is Json { items: List<Shown>, next: Text? }
+
+// Reads a few entries at a time, so that most views take several pages.
+fn read_view(seat: Seat) -> List<Shown> {
+  var shown = List<Shown>(), after = ""
+  loop {
+    page = json.decode_strict<Page>(seat.get("/entries?limit=4&after={after}").body)
+    shown.append(page.items.map(item => Shown {
+      ..copy item,
+      written_at: item.written_at.map(minute_of),
+    }))
+
+    after = page.next else return shown
+  }
+}
+
+fn Book.check(self) {
+  for viewer in [some(Who.mentor), some(:young_person), none] {
+    expect read_view(@seat(viewer)) == @model.sees(viewer)
+  }
+
+  coordinator = @trio.coordinator
+  expect json.decode<List<Hold>>(coordinator.get("/holds").json_at("items")) == @model.holds
+  for entry in @model.entries {
+    why = coordinator.get("/entries/{entry.id}/why")
+    expect why.status() == if @model.is_shown(entry, none) { 200 } else { 404 }
+    if why.status() == 200 {
+      expect json.decode_strict<Why>(why.body) == @model.why(entry)
+    }
+  }
+}
+
+// ## All of them
+
+type World { books: List<Book>, coordinators: List<Person> }
+
+// Every notebook starts with three threads, so that its few steps have something to act on.
+const opening: List<Action> = [
+  :write(:young_person, true),
+  :reply(:mentor, 0),
+  :reply(:young_person, 1),
+  :write(:mentor, false),
+  :write(:mentor, true),
+]
+
+fn World.new() -> World {
+  first = scene.new_trio()
+  (dev, zed) = (scene.add_person("dev", "coordinator"), scene.add_person("zed", "young_person"))
+  second = scene.rematched(first.coordinator, first.young)
+  third = scene.matched(dev, first.mentor.person, zed)
+  var world = World {
+    books: [first, second, third].map(trio => Book { trio }),
+    coordinators: [first.coordinator.person, dev],
+  }
+
+  for action in opening {
+    for pairing in Pairing.all { world.run(pairing, action) }
+  }
+
+  world
+}
+
+// The young person tries to carry every entry, and only the goals that they keep may arrive.
+fn World.end_and_carry_each(edit self, source: Int, target: Int) {
+  @books[source].end(:young_person)
+  earlier = copy @books[source]
+  for entry in earlier.model.entries { @books[target].carry(earlier, [entry.id]) }
+}
+
+fn World.hand_over(edit self, at: Int) {
+  last = copy @books[at].trio.coordinator
+  next = @coordinators[if last.person.id == @coordinators[0].id { 1 } else { 0 }]
+  expect last.handover_to(next).send().status() == 204
+  @books[at].trio.coordinator.person = next
+}
+
+fn World.run(edit self, pairing: Pairing, action: Action) {
+  scenarios.move_clock(minute_of(Clock.now()) + 1m - Clock.now())
+  at = Int(pairing)
+  match action {
+    :write(who, is_goal) => @books[at].write(who, if is_goal { "goal" } else { "note" }, none)
+    :reply(who, pick) => @books[at].write(who, "reply", @books[at].entry(pick))
+    :remove(who, pick) => @books[at].remove(who, pick)
+    :both_remove(pick) => for who in Who.all { @books[at].remove(who, pick) }
+    :hold(pick) => @books[at].hold(pick.map(position => @books[at].entry(position)))
+    :release(pick) => @books[at].release(pick)
+    :end => @books[at].end(none)
+    :choose(who, wishes) => @books[at].choose(who, wishes, is_careful: false)
+    :end_and_choose(who, wishes) => {
+      @books[at].end(who)
+      @books[at].choose(who, wishes, is_careful: true)
+    }
+    :carry(source, one, other) => {
+      earlier = copy @books[Int(source)]
+      @books[at].carry(earlier, [earlier.entry(one).id, earlier.entry(other).id])
+    }
+    :end_and_carry_each(source) => @end_and_carry_each(Int(source), at)
+    :hand_over => @hand_over(at)
+  }
+
+  @books[at].model.forget_unclaimed()
+}
+
+fn World.check(self, books: [Book]) {
+  people = @coordinators + @books.flat_map(book => Who.all.map(who => book.seat(who).person))
+  for book in books {
+    book.check()
+    members = [book.trio.coordinator, book.trio.mentor, book.trio.young]
+    for person in people.filter(each => members.all(seat => seat.person.id != each.id)) {
+      expect person.client.get(book.trio.young.path("/entries")).status() == 404
+    }
+  }
+
+  existing = @books.flat_map(book => book.model.sees(none)).sorted_by(entry => entry.id)
+  expect scene.stored() == existing.map(entry => copy (entry.text else "-"))
+}
+
+fn play(steps: [Step]) {
+  scene.with_server(() => {
+    var world = World()
+    for (pairing, action) in steps {
+      world.run(pairing, action)
+      world.check([world.books[Int(pairing)]])
+    }
+
+    // Whatever has happened, a third mentor gets just the goals that the young person still keeps.
+    first = world.books[0].trio
+    world.books.push(Book { trio: scene.rematched(first.coordinator, first.young) })
+    for source in Pairing.all { world.end_and_carry_each(Int(source), 3) }
+    world.check(world.books)
+  })
+}
+
+type Steps = List<Step> where it.size <= 30
+
+test "the server agrees with a plain model" (steps: Steps) {
+  set_time_limit(5m)
+  play(steps)
+}
+
+test "a goal is carried, held, handed over, destroyed and carried again" {
+  set_time_limit(2m)
+  play([
+    (:nia_yara, :carry(:mo_yara, 0, 4)),  // too early
+    (:mo_yara, :end),
+    (:mo_zed, :carry(:mo_yara, 0, 4)),  // someone else's
+    (:nia_yara, :carry(:mo_yara, 4, 0)),
+    (:nia_yara, :reply(:mentor, 5)),
+    (:nia_yara, :hold(7)),
+    (:nia_yara, :both_remove(5)),
+    (:nia_yara, :carry(:mo_yara, 0, 4)),  // One of them is still there.
+    (:nia_yara, :carry(:mo_yara, 0, 0)),
+    (:nia_yara, :hand_over),
+    (:nia_yara, :release(0)),
+    (:nia_yara, :hand_over),
+    (:nia_yara, :release(0)),
+    (:mo_yara, :end_and_choose(:young_person, [false; 8])),
+    (:mo_yara, :end_and_choose(:mentor, [true; 8])),
+  ])
+}
