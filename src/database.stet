@@ -194,11 +194,6 @@ pub Migrations is db.Schema {
       "notebook",
       "old.ended_at is null or new.ended_at = old.ended_at",
     ),
-    db_rules.on_insert(
-      "ended_match_is_never_written_in",
-      "entry",
-      "(select ended_at is null from notebook where notebook.id = new.notebook_id)",
-    ),
     db_rules.on_update(
       "choice_follows_the_end_and_is_final",
       "notebook",
@@ -243,15 +238,6 @@ pub Migrations is db.Schema {
             or new.last_removed_by = notebook.young_person_id))
         """,
     ).block_rollback(),
-    db_rules.on_insert(
-      "new_entry_is_by_one_and_kept_by_both",
-      "entry",
-      """
-        new.is_kept_by_mentor and new.is_kept_by_young_person and new.last_removed_by is null
-        and exists (select 1 from notebook where notebook.id = new.notebook_id
-          and new.author_id in (notebook.mentor_id, notebook.young_person_id))
-        """,
-    ),
 
     // Ids from one shared counter would tell a new mentor how much was written in other notebooks.
     // So each notebook reserves enough ids for both quotas, and hands them out by its own count.
@@ -274,12 +260,17 @@ pub Migrations is db.Schema {
       "require_notebook_first_entry_id",
       "alter table notebook alter column first_entry_id set not null",
     ),
+
+    // These are one rule, since each rule that reads the notebook adds to the time of every write.
     db_rules.on_insert(
-      "entry_id_is_from_its_own_notebook",
+      "new_entry_fits_an_active_match",
       "entry",
       """
-        (select new.id - first_entry_id between 0 and 9999
-          from notebook where notebook.id = new.notebook_id)
+        new.is_kept_by_mentor and new.is_kept_by_young_person and new.last_removed_by is null
+        and exists (select 1 from notebook where notebook.id = new.notebook_id
+          and notebook.ended_at is null
+          and new.author_id in (notebook.mentor_id, notebook.young_person_id)
+          and new.id - notebook.first_entry_id between 0 and 9999)
         """,
     ),
   ]

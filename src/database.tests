@@ -129,7 +129,7 @@ test "the database refuses to reopen an ended match, or to write in it" {
       insert into entry (id, notebook_id, kind, author_id, text)
       values (1, {mo.notebook_id}, 'note', {mo.person.id}, 'late')
       """)
-      .contains("ended_match_is_never_written_in")
+      .contains("new_entry_fits_an_active_match")
   })
 }
 
@@ -209,7 +209,7 @@ test "the database refuses a new entry that's by a third person, or that one of 
         insert into entry (id, notebook_id, kind, author_id, text, is_kept_by_young_person)
         values (1, {mo.notebook_id}, 'note', {author.person.id}, 'hi', {is_shared})
         """)
-        .contains("new_entry_is_by_one_and_kept_by_both")
+        .contains("new_entry_fits_an_active_match")
     }
   })
 }
@@ -221,7 +221,7 @@ test "the database refuses an id that another notebook may have reserved" {
         insert into entry (id, notebook_id, kind, author_id, text)
         values ({id}, {mo.notebook_id}, 'note', {mo.person.id}, 'hi')
         """)
-        .contains("entry_id_is_from_its_own_notebook")
+        .contains("new_entry_fits_an_active_match")
     }
   })
 }
