@@ -10,6 +10,7 @@
    about. So someone who removes an entry isn't told whether it was destroyed.
 4. **May a goal that the previous mentor wrote be carried?** Yes, since goals are shared. Its words
    are carried as they stand, and its author and replies aren't.
+5. **May each person see that the other has made their choice?** They can, but not what was chosen.
 
 ## Rules that must always hold
 
@@ -26,8 +27,7 @@
 
 - Both people keep a new entry, whoever wrote it. Nobody can edit one, and a removal can't be undone.
 - Removing an entry doesn't remove the replies to it. Nobody can reply to an entry that they've removed.
-- A placeholder has only its id and its parent's. Neither person is told what the other has removed,
-  though each can see whether the other has made their choice.
+- A placeholder has only its id and its parent's. Neither person is told what the other has removed.
 - Two people have one active match at a time, but each may have other matches.
 - A match that has ended can't be reopened or written in.
 - Each person chooses once, after the match, and may still remove single entries later. Keeping an

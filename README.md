@@ -31,6 +31,9 @@ api "$yara" GET /notebooks/1/entries        # a placeholder, and Mo's reply
 api "$cleo" GET /notebooks/1/entries/1/why  # the mentor still keeps it
 ```
 
+To upgrade from a build that numbered all entries from one counter, stop it first. It can't write or
+remove entries once the newer migrations have run, and won't start again.
+
 ## Routes
 
 Callers send a bearer token. Below, `…` is `/notebooks/:id`, which is 404 to all but its three people.
@@ -62,23 +65,51 @@ An error is `{error}`, with a `code` on a 409. A write that's retried with the s
 
 ## How sure it is
 
-**Proved,** of the decisions in src/retention.stet, given the right entries and holds:
+**Proved of every route** (the end of src/main.stet):
+- A request only asks for the entries of a notebook that its caller is in, so a new mentor's never
+  asks for the last mentor's. Only carrying opens a second notebook.
+- Entries are only added, given up or destroyed, and a side is only given up for the person who
+  signed in. Nothing is added to a match that has ended.
+- Only a notebook's coordinator asks for its holds, apart from the cleanup.
+
+**Proved of each decision,** given the rows that were loaded:
 - A cleanup never picks an entry that either person keeps or that a hold covers, and picks all other
-  words. It leaves a placeholder exactly where a reply stays.
+  words. It leaves a placeholder exactly where a reply stays. It's given all the threads and holds
+  that were loaded for it, and a plan made from whole threads harms nothing in the rest.
 - A person's view has in full just the entries that they keep, and placeholders just above those.
-- A choice gives up exactly what the person has and didn't list, and is refused only if it lists
-  something that they don't have.
+- A removal gives up just the entry that it names. A choice gives up none that it lists, and nothing
+  if it's early or a second one. Either is followed by a cleanup.
+- What a choice leaves out is exactly what the person has and didn't list, and their list is refused
+  only if it names something that they don't have.
+- Neither that refusal nor their view depends on a hold, or on what the other person has removed.
+- Carrying adds only the words of goals that the young person named. A copy is drafted for each, and
+  the drafts don't depend on the earlier notebook's notes, replies or other goals.
 - The reasons for an entry are exactly its keepers, holds and replies, and whatever a cleanup spares
   has at least one.
 
-**Checked by the database at every commit:** a kept or held entry is never erased or deleted, words
-are never rewritten, a removed side never comes back, no entry is left without a reason, and a
-carried goal has the words of a goal that the same young person keeps in an ended match.
+**The proofs stop at SQL.** They know which functions a request calls, and for whom, but not what a
+statement reads, writes or locks, and they wouldn't see a new statement in src/access.stet. They
+trust sign-in, and don't cover the building of a reply.
 
-**Only tested:** the SQL that loads and saves those decisions, including that a removal changes the
-caller's own side; the replies; sign-in and who may call each route; that a new mentor sees only
-what was carried; and races, retries and crashes. Generated histories are compared with a plain
-model, and test/full_notebook.py runs a notebook of 10,000 entries, whose slowest request took 1.3 s.
+**Checked by the database at every commit** (src/database.stet):
+- A kept or held entry is never erased or deleted, and no entry is left without a reason.
+- A side is only removed in its owner's name, and never comes back.
+- An entry is written by one of the two, for both, in an active match. It's never rewritten, moved
+  or relabeled.
+- A carried goal has the words of a goal that the same young person keeps in an ended match.
+- A match keeps its two people, and is never reopened. A choice comes after its end, and is final.
+- A hold's record is never deleted, and is only changed by its release.
+
+**Only tested:**
+- The SQL and the replies, including each keeper's `because`. Generated histories of three notebooks,
+  with carrying and handovers, are compared with a plain model (src/histories.tests).
+- That no whole reply tells a new mentor of the earlier notebook, or a participant of a hold or of
+  what the other removed (src/privacy.tests).
+- Sign-in, and each route's answer to each kind of caller (src/access.tests).
+- The locks (src/races.tests), retries and crashes.
+- Size: test/full_notebook.py runs a notebook of 10,000 entries, whose slowest request takes about 1 s.
+
+**Not checked:** whether the time that a reply takes gives anything away.
 
 "Destroyed" means gone from the tables. Postgres's own files and your backups keep old rows until
 they're reused or expire, and a write that had an idempotency key leaves a hash of its request for
