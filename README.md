@@ -67,7 +67,7 @@ An error is `{error}`, with a `code` on a 409. A write that's retried with the s
 
 **Proved of every route** (the end of src/main.stet):
 - A request only asks for the entries of a notebook that its caller is in, so a new mentor's never
-  asks for the last mentor's. Only carrying opens a second notebook.
+  asks for the last mentor's.
 - Entries are only added, given up or destroyed, and a side is only given up for the person who
   signed in. Nothing is added to a match that has ended.
 - Only a notebook's coordinator asks for its holds, apart from the cleanup.

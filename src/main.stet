@@ -89,7 +89,7 @@ claim never uses access.entries_in except [
   access.writable_entries,
 ]
 
-// Only carrying opens a second notebook, so its claims cover all that passes from one to another.
+// Only carrying opens an earlier match, and its own claims say what it takes from there.
 claim never uses access.earlier_match except [carrying.carry_goals]
 claim never uses access.reader_of except [access.open, access.lock, access.earlier_match]
 
