@@ -15,10 +15,11 @@ connection = http.client.HTTPConnection("127.0.0.1", int(os.environ["PORT"]), ti
 slowest = {}
 
 
-def call(token, method, path, body=None, status=200):
+def call(token, method, path, body=None, status=200, escapes=True):
     started = time.monotonic()
     headers = {"authorization": f"Bearer {token}", "content-type": "application/json"}
-    connection.request(method, path, None if body is None else json.dumps(body), headers)
+    sent = None if body is None else json.dumps(body, ensure_ascii=escapes).encode()
+    connection.request(method, path, sent, headers)
     response = connection.getresponse()
     text = response.read()
     assert response.status == status, (method, path, response.status, text[:200])
@@ -65,13 +66,15 @@ def run():
     first_id, mo = start_match()
     first = f"/notebooks/{first_id}"
 
-    # A page of the longest goals, and then one chain of replies that uses up both quotas.
+    # A page of goals, and then one chain of replies that uses up both quotas. Each is as long as
+    # can be. The goals are escaped to make the largest body, and the replies aren't, to save time.
     goal = {"kind": "goal", "text": LONGEST}
     goals = [call([mo, yara][n % 2], "POST", f"{first}/entries", goal, 201)["id"] for n in range(100)]
     chain = [goals[-1]]
     for n in range(2 * QUOTA - len(goals)):
         path = f"{first}/entries/{chain[-1]}/replies"
-        chain.append(call([mo, yara][n % 2], "POST", path, {"text": f"reply {n}"}, 201)["id"])
+        reply = call([mo, yara][n % 2], "POST", path, {"text": LONGEST}, 201, escapes=False)
+        chain.append(reply["id"])
     assert call(mo, "POST", f"{first}/entries", goal, 409)["code"] == "over_quota"
 
     call(mo, "POST", f"{first}/end", status=204)
