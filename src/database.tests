@@ -226,6 +226,23 @@ test "the database refuses an id that another notebook may have reserved" {
   })
 }
 
+// Until the commit, Postgres keeps a copy of each column that a rule names, for every row that's
+// changed, and one choice can change 400 MB of words. A rule that reads no other row is spared
+// that, since it only keeps the rows that break it.
+test "no rule sets aside the words of every entry that's changed or deleted" {
+  scene.with_server(() => {
+    rules = test_db.rows("""
+      select distinct substring(tgname from '^st_rule_(.*)_[0-9]+$') from pg_trigger
+      where tgrelid = 'entry'::regclass and pg_get_triggerdef(oid) ~ 'AFTER (UPDATE|DELETE)'
+        and pg_get_triggerdef(oid) ~ 'ARRAY[[].*(old|new)[.]text'
+      order by 1
+      """)
+
+    expect rules.map(row => row[0] else "")
+      == ["entry_is_never_moved_or_relabeled", "words_are_never_rewritten"]
+  })
+}
+
 // The first release had this many steps, and took every entry's id from one counter.
 const first_release_steps = 14
 
