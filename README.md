@@ -107,7 +107,8 @@ trust sign-in, and don't cover the building of a reply.
   what the other removed (src/privacy.tests).
 - Sign-in, and each route's answer to each kind of caller (src/access.tests).
 - The locks (src/races.tests), retries and crashes.
-- Size: test/full_notebook.py runs a notebook of 10,000 entries, whose slowest request takes about 1 s.
+- Size: test/full_notebook.py runs a notebook of 10,000 entries of 10,000 characters, whose slowest
+  request takes about 1 s. With words that don't compress, that was 5 s when measured by hand.
 
 **Not checked:** whether the time that a reply takes gives anything away.
 

@@ -273,5 +273,30 @@ pub Migrations is db.Schema {
           and new.id - notebook.first_entry_id between 0 and 9999)
         """,
     ),
+
+    // A rule that reads other rows sets aside each column that it names until the commit, so it
+    // mustn't name `text`. By whole_or_empty, `kind` is null just when `text` is.
+    db_rules.always(
+      "entry_is_kept_held_or_needed",
+      "entry",
+      """
+        is_kept_by_mentor or is_kept_by_young_person
+        or (kind is null and exists (select 1 from entry reply where reply.parent_id = entry.id))
+        or exists (select 1 from hold
+          where hold.notebook_id = entry.notebook_id and hold.released_at is null
+            and (hold.thread_id is null or hold.thread_id = entry.thread_id))
+        """,
+    ),
+    db_rules.drop("entry_has_a_reason"),
+    db_rules.on_update(
+      "held_is_never_emptied",
+      "entry",
+      """
+        new.kind is not null or old.kind is null or not exists (select 1 from hold
+          where hold.notebook_id = old.notebook_id and hold.released_at is null
+            and (hold.thread_id is null or hold.thread_id = old.thread_id))
+        """,
+    ),
+    db_rules.drop("held_is_never_erased"),
   ]
 }

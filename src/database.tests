@@ -49,15 +49,14 @@ test "the database refuses to take both sides at once, or to give one back" {
 }
 
 test "the database refuses to leave words or a placeholder that nothing needs" {
-  with_match((_, mo, _) => {
+  with_match((_, mo, yara) => {
     mo.remove(mo.note("met"))
-    expect refusal("update entry set is_kept_by_young_person = false")
-      .contains("entry_has_a_reason")
+    expect refusal(take_side(false, yara.person.id)).contains("entry_is_kept_held_or_needed")
     expect refusal("""
-      update entry set is_kept_by_young_person = false,
+      update entry set is_kept_by_young_person = false, last_removed_by = {yara.person.id},
         kind = null, author_id = null, text = null, written_at = null
       """)
-      .contains("entry_has_a_reason")
+      .contains("entry_is_kept_held_or_needed")
   })
 }
 
@@ -68,10 +67,21 @@ test "the database protects a held entry, and refuses a release that leaves it b
     for seat in [mo, yara] { seat.remove(note) }
     expect refusal("delete from entry").contains("held_is_never_deleted")
     expect refusal("update entry set kind = null, author_id = null, text = null, written_at = null")
-      .contains("held_is_never_erased")
+      .contains("held_is_never_emptied")
 
     expect refusal("update hold set released_by = placed_by, released_at = now()")
-      .contains("entry_has_a_reason")
+      .contains("entry_is_kept_held_or_needed")
+  })
+}
+
+// The rules tell a placeholder by its kind, and rely on this.
+test "the database refuses an entry that has lost just its words, or just its kind" {
+  with_match((cleo, mo, yara) => {
+    note = mo.note("met")
+    _ = cleo.hold(none)
+    for seat in [mo, yara] { seat.remove(note) }
+    expect refusal("update entry set text = null").contains("whole_or_empty")
+    expect refusal("update entry set kind = null").contains("whole_or_empty")
   })
 }
 
