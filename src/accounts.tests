@@ -1,5 +1,6 @@
 import keys
-import server/scenarios { anonymous }
+import tasks
+import server/scenarios { anonymous, wait }
 import ./scene { add_person, admin, with_server }
 
 with scenarios
@@ -24,6 +25,26 @@ test "only the admin hands out tokens, and a new token ends the last one" {
     expect admin().post("/accounts/{mo.id}/token", "").status() == 201
     expect mo.client.get("/me").status() == 401
     expect admin().post("/accounts/{admin().get("/me").int_at("id")}/token", "").status() == 404
+  })
+}
+
+test "a choice that's still being sent is refused once its token has been replaced" {
+  scene.with_match((cleo, mo, yara) => {
+    _ = yara.goal("swim")
+    cleo.end_match()
+    mo.keep([])
+
+    var stolen = yara.person.client.new_request("POST", yara.path("/choice"), `{"keep":[]}`)
+    stolen.send_duration = 2s
+    (status, _) = tasks.all(
+      () => stolen.send().status(),
+      () => {
+        wait(1s)
+        scene.sign_in("yara", yara.person.id)
+      },
+    )
+
+    expect (status, scene.stored()) == (401, ["swim"])
   })
 }
 
