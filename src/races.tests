@@ -1,9 +1,12 @@
 // A simulation tries only a few orders. These slow the database down, and start one request at each
 // point in the course of another, so that every run tries the same overlaps.
+import json
 import keys
+import sql
 import tasks
-import server/scenarios { Reply, set_peer, wait }
-import ./scene { Seat }
+import server/scenarios { Call, Reply, set_peer, wait }
+import server/test_db
+import ./scene { Person, Seat }
 
 with scenarios
 with keys.Keys, KeyChecks = scene.test_keys()
@@ -13,26 +16,36 @@ const round_trip = 10ms
 // No request makes this many round trips, so the first and the last head starts don't overlap.
 const longest_head_start = 14
 
-// Returns the two statuses. `first` starts that many round trips early, or late if it's negative.
+// `first` starts that many round trips early, or late if it's negative.
+fn overlap<A: Owned, B: Owned>(
+  head_start: Int,
+  first: concurrent fn() -> A,
+  second: concurrent fn() -> B,
+) -> (A, B) {
+  set_peer("sql", :slow(round_trip))
+  results = tasks.all(
+    () => {
+      wait(round_trip * max(-head_start, 0))
+      first()
+    },
+    () => {
+      wait(round_trip * max(head_start, 0))
+      second()
+    },
+  )
+
+  set_peer("sql", :ok)
+  results
+}
+
+// Returns the two statuses.
 fn race(
   head_start: Int,
   first: concurrent fn() -> Reply,
   second: concurrent fn() -> Reply,
 ) -> Text {
-  set_peer("sql", :slow(round_trip))
-  (one, other) = tasks.all(
-    () => {
-      wait(round_trip * max(-head_start, 0))
-      first().status()
-    },
-    () => {
-      wait(round_trip * max(head_start, 0))
-      second().status()
-    },
-  )
-
-  set_peer("sql", :ok)
-  "{one} {other}"
+  (one, other) = overlap(head_start, first, second)
+  "{one.status()} {other.status()}"
 }
 
 // Plays a race on a new match for each head start, and returns the different ways that it ended.
@@ -133,4 +146,96 @@ test "a goal is carried before its removal, or is refused" {
   })
 
   expect seen == ["201 204 [swim]", "409 204 []"]
+}
+
+// ## Replacing a token
+
+// The admin's token is a setting, and can't be replaced while the server runs.
+const admin_writes: List<Text> = [
+  "POST /accounts",
+  "POST /accounts/:id/token",
+  "PUT /notebooks/:notebook_id/coordinator",
+]
+
+fn request(seat: Seat, method: Str, path: Str, body: Str = "") -> (Person, Call) {
+  (seat.person, seat.person.client.new_request(method, path, body))
+}
+
+// Returns a request to this route that would be saved, and the person whose token it has.
+fn write_to(route: Str, cleo: Seat, mo: Seat, yara: Seat) -> (Person, Call) {
+  goal = yara.goal("swim")
+  match route.replace("/notebooks/:notebook_id", "…") {
+    "POST /notebooks" => {
+      cleo.end_match()
+      pair = json.object().put("mentor_id", mo.person.id).put("young_person_id", yara.person.id)
+      request(cleo, "POST", "/notebooks", pair.finish())
+    }
+    "POST …/end" => request(mo, "POST", mo.path("/end"))
+    "POST …/entries" => request(mo, "POST", mo.path("/entries"), `{"kind":"note","text":"met"}`)
+    "POST …/entries/:entry_id/replies" =>
+      request(mo, "POST", mo.path("/entries/{goal}/replies"), `{"text":"when?"}`)
+    "DELETE …/entries/:entry_id" => request(yara, "DELETE", yara.path("/entries/{goal}"))
+    "POST …/choice" => {
+      cleo.end_match()
+      request(yara, "POST", yara.path("/choice"), `{"keep":[]}`)
+    }
+    "POST …/carried-goals" => {
+      cleo.end_match()
+      carry = json.object().put("from_notebook_id", yara.notebook_id).put("goal_ids", [goal])
+      request(
+        yara,
+        "POST",
+        scene.rematched(cleo, yara).young.path("/carried-goals"),
+        carry.finish(),
+      )
+    }
+    "POST …/holds" => request(cleo, "POST", cleo.path("/holds"), `{"reason":"a worry"}`)
+    "POST …/holds/:hold_id/release" =>
+      request(cleo, "POST", cleo.path("/holds/{cleo.hold(goal)}/release"))
+    else => panic("{route} writes, so it needs a request here")
+  }
+}
+
+const every_row: Sql = """
+  select entry::text from entry union all select hold::text from hold
+  union all select notebook::text from notebook order by 1
+  """
+
+// This finds each route by itself, including any that's added later.
+test "no route saves a token's write after the admin is told that the token is replaced" {
+  set_time_limit(5m)
+  scene.with_server(() => {
+    for (method, pattern) in scenarios.served_routes() {
+      route = "{method} {pattern}"
+      if method == "GET" or admin_writes.has(route) { continue }
+
+      var seen = Set<Text>()
+      for head_start in -longest_head_start..=longest_head_start {
+        trio = scene.new_trio()
+        (person, call) = write_to(route, trio.coordinator, trio.mentor, trio.young)
+        before = test_db.rows(every_row)
+        (status, when_replaced) = overlap(
+          head_start,
+          () => call.send().status(),
+          () => {
+            _ = scene.sign_in("replaced", person.id)
+            test_db.rows(every_row)
+          },
+        )
+
+        after = test_db.rows(every_row)
+        effect = if after == before {
+          "unsaved"
+        } else if after == when_replaced {
+          "saved"
+        } else {
+          "late"
+        }
+
+        seen.add("{if status is 201 | 204 { "done" } else { "{status}" }} {effect}")
+      }
+
+      expect (route, seen.keys().sorted()) == (route, ["401 unsaved", "done saved"])
+    }
+  })
 }
