@@ -239,3 +239,47 @@ test "no route saves a token's write after the admin is told that the token is r
     }
   })
 }
+
+// Each notebook has a stream of writes, and the streams are staggered so that one is always open.
+test "a token's later writes don't overtake its replacement, and so can't put it off" {
+  set_time_limit(5m)
+  role = each("coordinator", "mentor", "young_person")
+  scene.with_server(() => {
+    thief = scene.add_person("thief", role)
+    seats = List.filled_by(12, _ => {
+      trio = ["coordinator", "mentor", "young_person"].map(part => {
+        if part == role { thief } else { scene.add_person(part, part) }
+      })
+
+      Seat { person: thief, notebook_id: scene.start_match(trio[0], trio[1], trio[2]).int_at("id") }
+    })
+
+    // By then the replacement has reached the database, even over a new connection.
+    head_start = 2 * longest_head_start
+    too_late = Clock.now() + round_trip * (head_start + 8)
+    (last_saved, _) = overlap(
+      head_start,
+      () => tasks.map_index(seats.size, at => {
+        wait(round_trip * at * 3 / 4)
+        write_until_refused(seats[at], as_coordinator: role == "coordinator")
+      }),
+      () => scene.sign_in("replaced", thief.id),
+    )
+
+    expect last_saved.count(sent_at => sent_at >= too_late) == 0
+  })
+}
+
+// Returns the time at which the last write that was saved had been sent.
+fn write_until_refused(seat: Seat, as_coordinator: Bool) -> Moment {
+  var last_saved: Moment? = none
+  for _ in 0..20 {
+    sent_at = Clock.now()
+    reply = if as_coordinator { seat.try_hold(none) } else { seat.try_write("note", "again") }
+    if reply.status() == 401 { break }
+    expect reply.status() == 201
+    last_saved = sent_at
+  }
+
+  last_saved else panic("each stream's first write comes before the replacement")
+}
