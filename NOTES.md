@@ -44,5 +44,7 @@
 - A request carries up to 100 goals, all or none.
 - An entry or a hold's reason has up to 10,000 characters. Each person may write 5,000 entries in a
   notebook, counting carried goals and those since removed.
+- Once the admin has a person's new token, nothing more is saved with their old one. The replacement
+  first waits for any of that token's writes that are already under way in the database.
 - The admin has no route to a notebook's entries, but can make a token for anyone, so ADMIN_TOKEN is
   as sensitive as the database.

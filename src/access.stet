@@ -19,10 +19,13 @@ pub type Role = young_person | mentor | coordinator | admin
 pub Role is Json
 pub Role is Row
 
-pub type Admin = Staff<Text>
+// Whoever signed in, and with which stored token. The admin's isn't stored.
+pub type User { pub readonly account_id: Int, token_hash: [u8; 32]? }
+
+pub type Admin = Staff<User>
 
 // The first migration adds this account.
-const admin_id: Str = "1"
+const admin_id = 1
 
 pub type Accounts {}
 
@@ -34,19 +37,35 @@ Accounts is tables.OfMember {
 data TokenOwner is Row { id: Int, role: Role }
 
 // The admin's token is a setting. Every other is stored, as its hash.
-pub fn sign_in(request: http.SignInRequest, admin_token: keys.Key) -> auth.SignIn<Text> {
+pub fn sign_in(request: http.SignInRequest, admin_token: keys.Key) -> auth.SignIn<User> {
   proof = auth.verify_key("ADMIN_TOKEN", request.bearer(), admin_token) catch e {
     return auth.key_unavailable(e)
   }
 
   if proof is not none {
-    return auth.by_proof_lookup(proof, _ => :found(copy admin_id, Int(Role.admin)))
+    admin = User { account_id: admin_id, token_hash: none }
+    return auth.by_proof_lookup_with_id(proof, _ => :found(admin, Int(Role.admin)), User.id_text)
   }
 
-  auth.by_hash(request.bearer(), hash => {
-    owner = Accounts.whole().find_by_token<TokenOwner>("token_hash", hash) else return :unknown
-    :found("{owner.id}", Int(owner.role))
-  })
+  auth.by_hash_with_id(request.bearer(), find_user, User.id_text)
+}
+
+fn find_user(take hash: [u8; 32]) -> auth.LookupResult<User> {
+  owner = Accounts.whole().find_by_token<TokenOwner>("token_hash", hash) else return :unknown
+  :found(User { account_id: owner.id, token_hash: hash }, Int(owner.role))
+}
+
+fn User.id_text(self) -> Text { "{@account_id}" }
+
+// A write may begin well after it signed in. This refuses it if its token has been replaced since,
+// and otherwise makes a replacement wait for the commit. The lock isn't a shared one, since later
+// writes could then overtake a waiting replacement for ever. Take it before any notebook's.
+fn lock_token(edit tx: Tx, caller: SignedIn<User>) {
+  hash = caller.id.token_hash else return
+  own = Accounts.writable(caller.owner())
+  if tx.one<Int>("select id from {own} where token_hash = {hash[..]} for no key update") is none {
+    fail error.new(401, "Your token has been replaced.")
+  }
 }
 
 // The admin's own account is left out, so that no stored token can stand in for the setting.
@@ -54,32 +73,29 @@ pub fn managed_accounts(admin: Admin) -> sql.Writable<Accounts, sql.Everyone> {
   Accounts.whole().for_staff(admin).where("role <> 'admin'")
 }
 
-pub fn own_account(caller: SignedIn<Text>) -> sql.Rows<Accounts> {
+pub fn own_account(caller: SignedIn<User>) -> sql.Rows<Accounts> {
   Accounts.readable(caller.owner())
 }
 
 // Coordinators need everyone's name to make matches. Mentors and young people get 403.
-pub fn directory(caller: SignedIn<Text>) -> sql.Rows<Accounts> {
+pub fn directory(caller: SignedIn<User>) -> sql.Rows<Accounts> {
   if caller.role < Int(Role.coordinator) { fail error.forbidden() }
   Accounts.whole().shared().read_only()
 }
 
-fn account_id(caller: SignedIn<Text>) -> Int {
-  caller.id.to_int() else panic("sign_in only gives out the ids of accounts")
-}
-
 // Anyone whose role is coordinator, whichever notebooks they oversee.
-pub check Coordinator { pub readonly caller: SignedIn<Text> }
+pub check Coordinator { pub readonly caller: SignedIn<User> }
 
-pub Coordinator is verbs.Caller<Text> {
+pub Coordinator is verbs.Caller<User> {
   checks = ["coordinator"]
-  fn admit(take by: SignedIn<Text>, _: (), edit _tx: verbs.NoDatabase) -> Coordinator {
+  fn admit(take by: SignedIn<User>, _: (), edit tx: Tx) -> Coordinator {
     if by.role != Int(Role.coordinator) { fail error.forbidden() }
+    lock_token(edit tx, by)
     Coordinator { caller: by }
   }
 }
 
-pub fn Coordinator.id(self) -> Int { account_id(@caller) }
+pub fn Coordinator.id(self) -> Int { @caller.id.account_id }
 
 // ## Notebooks
 
@@ -125,8 +141,8 @@ fn notebooks_with(id: Int) -> sql.Writable<Notebook, sql.Everyone> {
   Notebook.rows().where_any(["mentor_id = {id}", "young_person_id = {id}", "coordinator_id = {id}"])
 }
 
-pub fn own_notebooks(caller: SignedIn<Text>) -> sql.Rows<Notebook> {
-  notebooks_with(account_id(caller)).read_only()
+pub fn own_notebooks(caller: SignedIn<User>) -> sql.Rows<Notebook> {
+  notebooks_with(caller.id.account_id).read_only()
 }
 
 pub fn overseen_notebooks(coordinator: Coordinator) -> sql.Writable<Notebook, sql.Everyone> {
@@ -142,12 +158,12 @@ pub data InNotebook { notebook_id: Int }
 pub check Reader { pub readonly notebook: Notebook, pub readonly viewer: Viewer }
 
 // Whether the notebook's own row gives this reader's part to the person who signed in.
-pub spec fn Reader.is_seat_of(self, caller: SignedIn<Text>) -> Bool {
-  caller.id.to_int() == some(match @viewer {
+pub spec fn Reader.is_seat_of(self, caller: SignedIn<User>) -> Bool {
+  caller.id.account_id == match @viewer {
     :participant(:mentor) => @notebook.mentor_id
     :participant(:young_person) => @notebook.young_person_id
     :coordinator => @notebook.coordinator_id
-  })
+  }
 }
 
 fn reader_of(found: Notebook?, id: Int) -> Reader {
@@ -156,16 +172,16 @@ fn reader_of(found: Notebook?, id: Int) -> Reader {
   Reader { notebook, viewer }
 }
 
-fn open(edit tx: Tx, caller: SignedIn<Text>, notebook_id: Int) -> Reader {
+fn open(edit tx: Tx, caller: SignedIn<User>, notebook_id: Int) -> Reader {
   claim if succeeds { result.is_seat_of(caller) }
 
-  reader_of(tx.find<Notebook>(own_notebooks(caller), notebook_id), account_id(caller))
+  reader_of(tx.find<Notebook>(own_notebooks(caller), notebook_id), caller.id.account_id)
 }
 
-pub Reader is verbs.Caller<Text> {
+pub Reader is verbs.Caller<User> {
   checks = ["in_notebook"]
   may_write = false
-  fn admit(take by: SignedIn<Text>, path: InNotebook, edit tx: Tx) -> Reader {
+  fn admit(take by: SignedIn<User>, path: InNotebook, edit tx: Tx) -> Reader {
     open(edit tx, by, path.notebook_id)
   }
 }
@@ -174,17 +190,18 @@ pub Reader is verbs.Caller<Text> {
 // through one, so its changes take turns, and what each has checked is still true when it commits.
 pub check Writer { pub readonly reader: Reader }
 
-fn lock(edit tx: Tx, caller: SignedIn<Text>, notebook_id: Int) -> Writer {
+fn lock(edit tx: Tx, caller: SignedIn<User>, notebook_id: Int) -> Writer {
   claim if succeeds { result.reader.is_seat_of(caller) }
 
-  id = account_id(caller)
+  lock_token(edit tx, caller)
+  id = caller.id.account_id
   found = tx.one<Notebook>("select * from {notebooks_with(id)} where id = {notebook_id} for update")
   Writer { reader: reader_of(found, id) }
 }
 
-pub Writer is verbs.Caller<Text> {
+pub Writer is verbs.Caller<User> {
   checks = ["in_notebook"]
-  fn admit(take by: SignedIn<Text>, path: InNotebook, edit tx: Tx) -> Writer {
+  fn admit(take by: SignedIn<User>, path: InNotebook, edit tx: Tx) -> Writer {
     lock(edit tx, by, path.notebook_id)
   }
 }
@@ -196,12 +213,12 @@ pub check Participant {
   pub readonly id: Int,
 }
 
-pub Participant is verbs.Caller<Text> {
+pub Participant is verbs.Caller<User> {
   checks = ["in_notebook", "participant"]
-  fn admit(take by: SignedIn<Text>, path: InNotebook, edit tx: Tx) -> Participant {
+  fn admit(take by: SignedIn<User>, path: InNotebook, edit tx: Tx) -> Participant {
     writer = lock(edit tx, by, path.notebook_id)
     :participant(party) = writer.reader.viewer else fail error.forbidden()
-    Participant { writer, party, id: account_id(by) }
+    Participant { writer, party, id: by.id.account_id }
   }
 }
 
@@ -230,10 +247,10 @@ pub fn earlier_match(edit tx: Tx, person: Participant, notebook_id: Int) -> Read
 // A Reader who is the notebook's coordinator.
 pub check Overseer { pub readonly reader: Reader }
 
-pub Overseer is verbs.Caller<Text> {
+pub Overseer is verbs.Caller<User> {
   checks = ["in_notebook", "oversees"]
   may_write = false
-  fn admit(take by: SignedIn<Text>, path: InNotebook, edit tx: Tx) -> Overseer {
+  fn admit(take by: SignedIn<User>, path: InNotebook, edit tx: Tx) -> Overseer {
     reader = open(edit tx, by, path.notebook_id)
     if reader.viewer != :coordinator { fail error.forbidden() }
     Overseer { reader }
@@ -243,12 +260,12 @@ pub Overseer is verbs.Caller<Text> {
 // A Writer who is the notebook's coordinator.
 pub check WritingOverseer { pub readonly writer: Writer, pub readonly id: Int }
 
-pub WritingOverseer is verbs.Caller<Text> {
+pub WritingOverseer is verbs.Caller<User> {
   checks = ["in_notebook", "oversees"]
-  fn admit(take by: SignedIn<Text>, path: InNotebook, edit tx: Tx) -> WritingOverseer {
+  fn admit(take by: SignedIn<User>, path: InNotebook, edit tx: Tx) -> WritingOverseer {
     writer = lock(edit tx, by, path.notebook_id)
     if writer.reader.viewer != :coordinator { fail error.forbidden() }
-    WritingOverseer { writer, id: account_id(by) }
+    WritingOverseer { writer, id: by.id.account_id }
   }
 }
 

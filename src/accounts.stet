@@ -7,9 +7,9 @@ import server/http { Created, SignedIn }
 import server/owned
 import server/row
 import server/verbs { Verbs }
-import ./access { Admin, Role }
+import ./access { Admin, Role, User }
 
-pub fn add_routes(edit router: http.Router<Text>) {
+pub fn add_routes(edit router: http.Router<User>) {
   router.read("GET /me", show_own_account)
   router.read("GET /accounts", list_accounts)
   router.change("POST /accounts", add_account)
@@ -20,11 +20,11 @@ pub fn add_routes(edit router: http.Router<Text>) {
 
 pub data Account is Json, Row { id: Int, name: Text, role: Role }
 
-fn show_own_account(caller: SignedIn<Text>) -> Account {
+fn show_own_account(caller: SignedIn<User>) -> Account {
   row.required(db.one<Account>("select id, name, role from {access.own_account(caller)}"))
 }
 
-fn list_accounts(caller: SignedIn<Text>, paging: owned.Wanted<100>) -> Page<Account> {
+fn list_accounts(caller: SignedIn<User>, paging: owned.Wanted<100>) -> Page<Account> {
   db.page<Account>(access.directory(caller), "id", paging.page())
 }
 

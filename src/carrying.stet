@@ -7,12 +7,12 @@ import sql { Row }
 import server/db { Tx }
 import server/http { Created }
 import server/verbs { Verbs }
-import ./access { Participant, Reader }
+import ./access { Participant, Reader, User }
 import ./accounts { Added }
 import ./reading { Kind }
 import ./writing { Draft }
 
-pub fn add_routes(edit router: http.Router<Text>) {
+pub fn add_routes(edit router: http.Router<User>) {
   router.change("POST /notebooks/:notebook_id/carried-goals", carry_goals)
 }
 

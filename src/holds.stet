@@ -8,13 +8,13 @@ import server/http { Created }
 import server/owned
 import server/row
 import server/verbs { Verbs }
-import ./access { Overseer, WritingOverseer }
+import ./access { Overseer, User, WritingOverseer }
 import ./accounts { Added }
 import ./cleanup
 import ./writing { Words }
 import ./retention
 
-pub fn add_routes(edit router: http.Router<Text>) {
+pub fn add_routes(edit router: http.Router<User>) {
   router.query("GET /notebooks/:notebook_id/holds", list_holds)
   router.change("POST /notebooks/:notebook_id/holds", place_hold)
   router.change("POST /notebooks/:notebook_id/holds/:hold_id/release", release_hold)

@@ -5,12 +5,12 @@ import json { Json }
 import server/db { Tx }
 import server/http
 import server/verbs { Verbs }
-import ./access { Participant }
+import ./access { Participant, User }
 import ./cleanup
 import ./reading
 import ./retention
 
-pub fn add_routes(edit router: http.Router<Text>) {
+pub fn add_routes(edit router: http.Router<User>) {
   router.change("DELETE /notebooks/:notebook_id/entries/:entry_id", remove_entry)
   router.change("POST /notebooks/:notebook_id/choice", choose)
 }

@@ -8,7 +8,7 @@ import system
 import server/config
 import server/db { Db, Tx }
 import server/http
-import ./access { Reader, Role }
+import ./access { Reader, Role, User }
 import ./accounts
 import ./carrying
 import ./database
@@ -22,7 +22,7 @@ import ./writing
 import ./cleanup
 import ./retention
 
-fn add_routes(edit router: http.Router<Text>) {
+fn add_routes(edit router: http.Router<User>) {
   accounts.add_routes(edit router)
   notebooks.add_routes(edit router)
   reading.add_routes(edit router)
@@ -102,7 +102,7 @@ claim never uses access.writable_entries except [
 
 claim before keeping.give_up(_, person, _) inside http.run_route {
   any access.lock(_, caller, _) returned _ {
-    caller.id.to_int() == some(person.id)
+    caller.id.account_id == person.id
       and person.id == match person.party {
         :mentor => person.writer.reader.notebook.mentor_id
         :young_person => person.writer.reader.notebook.young_person_id

@@ -5,10 +5,10 @@ import server/db { Page, Tx }
 import server/http { Created, SignedIn }
 import server/owned
 import server/verbs { Verbs }
-import ./access { Admin, Coordinator, Notebook, Reader, Role, Writer }
+import ./access { Admin, Coordinator, Notebook, Reader, Role, User, Writer }
 import ./accounts { Account, Added }
 
-pub fn add_routes(edit router: http.Router<Text>) {
+pub fn add_routes(edit router: http.Router<User>) {
   router.change("POST /notebooks", start_match)
   router.read("GET /notebooks", list_notebooks)
   router.query("GET /notebooks/:notebook_id", show_notebook)
@@ -31,12 +31,12 @@ fn start_match(coordinator: Coordinator, edit tx: Tx, new: NewMatch) -> Created<
   Created(added else fail error.conflict("They're already matched.", code: "already_matched"))
 }
 
-fn check_role(edit tx: Tx, caller: SignedIn<Text>, field: Str, id: Int, role: Role) {
+fn check_role(edit tx: Tx, caller: SignedIn<User>, field: Str, id: Int, role: Role) {
   found = tx.find<Account>(access.directory(caller).where("role = {role}"), id)
   _ = error.check_field(field, found, "has to be an account with that role")
 }
 
-fn list_notebooks(caller: SignedIn<Text>, paging: owned.Wanted<100>) -> Page<Notebook> {
+fn list_notebooks(caller: SignedIn<User>, paging: owned.Wanted<100>) -> Page<Notebook> {
   db.page<Notebook>(access.own_notebooks(caller), "id", paging.page())
 }
 

@@ -6,10 +6,10 @@ import server/db { Page, Tx }
 import server/http
 import server/owned
 import server/verbs { Verbs }
-import ./access { Reader }
+import ./access { Reader, User }
 import ./retention { Outline, Outlines }
 
-pub fn add_routes(edit router: http.Router<Text>) {
+pub fn add_routes(edit router: http.Router<User>) {
   router.query("GET /notebooks/:notebook_id/entries", list_entries)
 }
 

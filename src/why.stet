@@ -4,11 +4,11 @@ import json { Json }
 import server/db { Tx }
 import server/http
 import server/verbs { Verbs }
-import ./access { Notebook, Overseer }
+import ./access { Notebook, Overseer, User }
 import ./reading
 import ./retention { Party }
 
-pub fn add_routes(edit router: http.Router<Text>) {
+pub fn add_routes(edit router: http.Router<User>) {
   router.query("GET /notebooks/:notebook_id/entries/:entry_id/why", explain)
 }
 

@@ -7,11 +7,11 @@ import server/db { Tx }
 import server/http { Created }
 import server/row
 import server/verbs { Verbs }
-import ./access { Participant }
+import ./access { Participant, User }
 import ./accounts { Added }
 import ./reading { Kind }
 
-pub fn add_routes(edit router: http.Router<Text>) {
+pub fn add_routes(edit router: http.Router<User>) {
   router.change("POST /notebooks/:notebook_id/entries", add_entry)
   router.change("POST /notebooks/:notebook_id/entries/:entry_id/replies", add_reply)
 }
