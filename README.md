@@ -77,10 +77,10 @@ An error is `{error}`, with a `code` on a 409. A write that's retried with the s
   words. It leaves a placeholder exactly where a reply stays. It's given all the threads and holds
   that were loaded for it, and a plan made from whole threads harms nothing in the rest.
 - A person's view has in full just the entries that they keep, and placeholders just above those.
-- A removal gives up just the entry that it names. A choice gives up none that it lists, and nothing
-  if it's early or a second one. Either is followed by a cleanup.
-- What a choice leaves out is exactly what the person has and didn't list, and their list is refused
-  only if it names something that they don't have.
+- A removal gives up just the entry that it names. A choice gives up all that the person has and
+  didn't list, none that it lists, and nothing if it's early or a second one. Either is followed by
+  a cleanup. That a removal cleans up the right thread is left to the database's check, below.
+- The check of a choice's list refuses it only if it names something that the person doesn't have.
 - Neither that refusal nor their view depends on a hold, or on what the other person has removed.
 - Carrying adds only the words of goals that the young person named. A copy is drafted for each, and
   the drafts don't depend on the earlier notebook's notes, replies or other goals.

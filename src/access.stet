@@ -131,6 +131,9 @@ fn Notebook.viewer(self, id: Int) -> Viewer? {
 }
 
 pub fn Notebook.has_chosen(self, party: Party) -> Bool {
+  claim if party == :mentor { result == @has_mentor_chosen }
+  claim if party == :young_person { result == @has_young_person_chosen }
+
   match party {
     :mentor => @has_mentor_chosen
     :young_person => @has_young_person_chosen

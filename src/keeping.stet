@@ -39,6 +39,15 @@ fn choose(person: Participant, edit tx: Tx, choice: Choice) {
     give_up never called
   }
 
+  // All else that they have is given up, so no words stay for someone who didn't choose them.
+  claim before give_up(_, _, ids) {
+    any reading.load_outlines returned loaded {
+      every entry in loaded {
+        if entry.is_kept_by(person.party) and not choice.keep.has(entry.id) { ids.has(entry.id) }
+      }
+    }
+  }
+
   claim if succeeds { give_up returned _ }
   claim after give_up returned _ { cleanup.destroy_unclaimed(thread_id: none) called }
 
