@@ -9,8 +9,16 @@
 3. **Should the two people be told of a hold?** They aren't, since that could warn the one whom it's
    about. So someone who removes an entry isn't told whether it was destroyed.
 4. **May a goal that the previous mentor wrote be carried?** Yes, since goals are shared. Its words
-   are carried as they stand, and its author and replies aren't.
+   are carried as they stand, and its author and replies aren't. That holds even if the mentor has
+   removed it, so if the same two are matched again, the mentor can be shown those words anew.
 5. **May each person see that the other has made their choice?** They can, but not what was chosen.
+6. **Does it matter that a reply's speed can hint at a hold?** It's left so. With 2,000 entries, the
+   second of two empty choices took about 140 ms under a hold and 260 ms without, and reading the
+   empty view afterward took about 1 ms longer. Hiding that would mean delaying every reply.
+7. **Should a hold's reason outlast the entries?** It does, for good, even if it quotes their words.
+   The alternative is to erase it some time after the release.
+8. **Should it be recorded whose token the admin replaced?** The log says only that one was. With
+   that token the admin can read and remove as that person, who sees only that theirs has stopped.
 
 ## Rules that must always hold
 
@@ -41,7 +49,8 @@
   and destroyed separately. It can be carried to the same notebook again only after they remove it.
 - Entries' ids count up from a range that their notebook reserved, so they say nothing of how much
   was written in any other. Those from before this rule keep the ids that they had.
-- A request carries up to 100 goals, all or none.
+- A request carries up to 100 goals, all or none. Its reply lists the copies in their originals'
+  order, oldest first, whatever order they were named in.
 - An entry or a hold's reason has up to 10,000 characters. Each person may write 5,000 entries in a
   notebook, counting carried goals and those since removed.
 - Once the admin has a person's new token, nothing more is saved with their old one. The replacement

@@ -106,11 +106,12 @@ trust sign-in, and don't cover the building of a reply.
 - That no whole reply tells a new mentor of the earlier notebook, or a participant of a hold or of
   what the other removed (src/privacy.tests).
 - Sign-in, and each route's answer to each kind of caller (src/access.tests).
-- The locks (src/races.tests), retries and crashes.
+- The locks, and that a replaced token saves nothing more (src/races.tests). Retries and crashes.
 - Size: test/full_notebook.py runs a notebook of 10,000 entries of 10,000 characters, whose slowest
   request takes about 1 s. With words that don't compress, that was 5 s when measured by hand.
 
-**Not checked:** whether the time that a reply takes gives anything away.
+**Not hidden:** the time that a reply takes can tell a participant whether what they removed still
+exists, and so hint at a hold or at what the other keeps (question 6 in NOTES.md).
 
 "Destroyed" means gone from the tables. Postgres's own files and your backups keep old rows until
 they're reused or expire, and a write that had an idempotency key leaves a hash of its request for
