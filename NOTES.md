@@ -2,23 +2,8 @@
 
 ## Open questions
 
-1. **What if someone never chooses what to keep?** They go on keeping all that they haven't removed.
-   There's no deadline, since a missed one would destroy entries for good.
-2. **May every coordinator act on every notebook?** No: only on those that they oversee, since these
-   are young people's private words. They can read all that still exists there, even after the match.
-3. **Should the two people be told of a hold?** They aren't, since that could warn the one whom it's
-   about. So someone who removes an entry isn't told whether it was destroyed.
-4. **May a goal that the previous mentor wrote be carried?** Yes, since goals are shared. Its words
-   are carried as they stand, and its author and replies aren't. That holds even if the mentor has
-   removed it, so if the same two are matched again, the mentor can be shown those words anew.
-5. **May each person see that the other has made their choice?** They can, but not what was chosen.
-6. **Does it matter that a reply's speed can hint at a hold?** It's left so. With 2,000 entries, the
-   second of two empty choices took about 140 ms under a hold and 260 ms without, and reading the
-   empty view afterward took about 1 ms longer. Hiding that would mean delaying every reply.
-7. **Should a hold's reason outlast the entries?** It does, for good, even if it quotes their words.
-   The alternative is to erase it some time after the release.
-8. **Should it be recorded whose token the admin replaced?** The log says only that one was. With
-   that token the admin can read and remove as that person, who sees only that theirs has stopped.
+1. **How does a mentor learn of a notice?** Only by looking at their notebooks, since the service
+   sends no messages. The time runs whether or not they look, so the coordinator should tell them.
 
 ## Rules that must always hold
 
@@ -30,9 +15,16 @@
 5. My new mentor sees exactly the goals that I carried over, and nothing else from my last match.
 6. Nobody but the two of us and our coordinator can read or change our notebook.
 7. A coordinator who asks why an entry still exists is told every reason, and only true ones.
+8. Nobody else can take away my side of an entry, unless I'm a mentor who was given the whole notice
+   and still hadn't chosen, and then only our coordinator can.
+9. A lapse never takes anything that the young person keeps, or destroys anything that a hold covers.
+10. If nothing changes in between, my choice does exactly what its preview said. Neither reply tells
+    me of a hold, or of what the other person keeps.
 
 ## Other rules
 
+- A coordinator acts only on the notebooks that they oversee. They can read all that still exists
+  there, even after the match.
 - Both people keep a new entry, whoever wrote it. Nobody can edit one, and a removal can't be undone.
 - Removing an entry doesn't remove the replies to it. Nobody can reply to an entry that they've removed.
 - A placeholder has only its id and its parent's. Neither person is told what the other has removed.
@@ -40,11 +32,28 @@
 - A match that has ended can't be reopened or written in.
 - Each person chooses once, after the match, and may still remove single entries later. Keeping an
   entry doesn't keep its replies. A choice that lists an entry they don't have changes nothing.
+- A choice may name a thread by its goal or note, if that's in the person's own view, whole or as a
+  placeholder. That keeps all that they still have in it. Repeats and overlaps are fine.
+- Each person sees that the other has chosen, but not what was chosen.
+- A preview is refused as its choice would be, except that it also works during the match.
+- Until someone chooses, they keep all that they haven't removed. A young person has no deadline.
+- After the match, the coordinator may give a mentor who hasn't chosen a notice. Its time is never
+  moved, whether by a second notice, a handover or a changed setting.
+- From that time on, the notebook's current coordinator may make the mentor's choice, keeping
+  nothing. Nothing lapses by itself, and until the lapse the mentor may still choose, even late.
+- A notice's record stays after a choice or a lapse. The young person is never shown it, so a lapse
+  looks to them like any choice.
+- The worklist has a coordinator's ended notebooks where someone hasn't chosen or a hold is in force.
 - A thread is a goal or a note with all the replies under it. A hold also covers entries written
   after it, and can't bring back what was already destroyed.
-- A hold lasts until it's released, and its record and reason stay afterward.
+- A hold lasts until it's released. Its record and reason stay for good, even if the reason quotes
+  words that have been destroyed.
+- Neither person is told of a hold, or whether an entry that they removed was destroyed. The time
+  that a reply takes can still hint at both.
 - A goal can be carried only from an ended match to an active one, and only while the young person
   keeps it. So one that they leave out of their choice can't be carried later.
+- A goal may be carried whoever wrote it, without its author or replies. That holds even if the
+  mentor no longer has it, so if the same two are matched again, the mentor can be shown those words anew.
 - A carried goal is a new entry, written by the young person. It and its original are kept, held
   and destroyed separately. It can be carried to the same notebook again only after they remove it.
 - Entries' ids count up from a range that their notebook reserved, so they say nothing of how much
@@ -56,4 +65,5 @@
 - Once the admin has a person's new token, nothing more is saved with their old one. The replacement
   first waits for any of that token's writes that are already under way in the database.
 - The admin has no route to a notebook's entries, but can make a token for anyone, so ADMIN_TOKEN is
-  as sensitive as the database.
+  as sensitive as the database. With that token the admin can read and remove as that person, who
+  sees only that theirs has stopped. The log says that a token was replaced, but not whose.
