@@ -12,6 +12,9 @@ with keys.Keys, KeyChecks = scene.test_keys()
 // This picks an entry or a hold by its position, going round if there are too few.
 type Pick = Int where 0 <= it < 8
 
+// Which entries a choice names, by their positions, and up to two that it names as threads.
+type Wishes { keep: [Bool; 8] = [false; 8], threads: [Pick?; 2] = [none, none] }
+
 type Action =
   | write(Who, is_goal: Bool)
   | reply(Who, Pick)
@@ -20,8 +23,8 @@ type Action =
   | hold(Pick?)
   | release(Pick)
   | end
-  | choose(Who, keep: [Bool; 8])
-  | end_and_choose(Who, keep: [Bool; 8])
+  | choose(Who, Wishes)
+  | end_and_choose(Who, Wishes)
   | carry(source: Pairing, Pick, Pick)
   | end_and_carry_each(source: Pairing)
   | hand_over
@@ -95,21 +98,33 @@ fn Book.end(edit self, who: Who?) {
   @model.has_ended = true
 }
 
-// Unless they're careful, they also ask for entries that they no longer have.
-fn Book.choose(edit self, who: Who, wishes: [Bool; 8], is_careful: Bool) {
-  var keep = List<Int>(), is_refused = not @model.has_ended or @model.have_chosen.has(who)
+// Unless they're careful, they also ask for entries and threads that they don't have.
+fn Book.choose(edit self, who: Who, wishes: Wishes, is_careful: Bool) {
+  var keep = List<Int>(), threads = List<Int>(), is_theirs = true
   for at, entry in @model.entries {
-    if not wishes[at % 8] or (is_careful and not entry.keepers.has(who)) { continue }
+    if not wishes.keep[at % 8] or (is_careful and not entry.keepers.has(who)) { continue }
     keep.push(entry.id)
-    if not entry.keepers.has(who) { is_refused = true }
+    if not entry.keepers.has(who) { is_theirs = false }
   }
 
-  expect @seat(who).try_keep(keep).status() == if is_refused { 409 } else { 204 }
-  if is_refused { return }
-  @model.have_chosen.add(who)
-  for edit entry in @model.entries {
-    if not keep.has(entry.id) { _ = entry.keepers.swap_remove(who) }
+  for pick in wishes.threads {
+    entry = @entry(pick else continue)
+    if is_careful and not @model.can_name_thread(entry, who) { continue }
+    threads.push(entry.id)
+    if not @model.can_name_thread(entry, who) { is_theirs = false }
   }
+
+  refusal: Str? = if @model.have_chosen.has(who) {
+    "already_chosen"
+  } else if is_theirs {
+    none
+  } else {
+    "not_yours"
+  }
+
+  outcome = scene.outcome(@seat(who).try_choose(keep, threads))
+  expect outcome == if @model.has_ended { refusal else "204" } else { "match_active" }
+  if outcome == "204" { @model.choose(who, keep, threads) }
 }
 
 fn Book.can_take(self, entry: Entry) -> Bool {
@@ -289,7 +304,7 @@ test "a goal is carried, held, handed over, destroyed and carried again" {
     (:nia_yara, :release(0)),
     (:nia_yara, :hand_over),
     (:nia_yara, :release(0)),
-    (:mo_yara, :end_and_choose(:young_person, [false; 8])),
-    (:mo_yara, :end_and_choose(:mentor, [true; 8])),
+    (:mo_yara, :end_and_choose(:young_person, Wishes {})),
+    (:mo_yara, :end_and_choose(:mentor, Wishes { keep: [true; 8] })),
   ])
 }

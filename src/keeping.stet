@@ -1,14 +1,13 @@
 // A participant gives up their own side of entries. No reply says what became of the entry, since
 // that would tell them what the other person keeps, or that there's a hold.
 import error
-import json { Json }
 import server/db { Tx }
 import server/http
 import server/verbs { Verbs }
 import ./access { Participant, User }
 import ./cleanup
 import ./reading
-import ./retention
+import ./retention { Choice }
 
 pub fn add_routes(edit router: http.Router<User>) {
   router.change("DELETE /notebooks/:notebook_id/entries/:entry_id", remove_entry)
@@ -26,9 +25,6 @@ fn remove_entry(person: Participant, edit tx: Tx, entry_id: Int) {
   cleanup.destroy_unclaimed(edit tx, person.writer, thread_id)
 }
 
-// `keep` has no default, so that an empty body can't give everything up.
-data Choice is Json { keep: List<Int> }
-
 fn choose(person: Participant, edit tx: Tx, choice: Choice) {
   // Nothing that they listed is given up, and nothing at all by an early or a second choice.
   claim before give_up(_, _, ids) {
@@ -39,11 +35,12 @@ fn choose(person: Participant, edit tx: Tx, choice: Choice) {
     give_up never called
   }
 
-  // All else that they have is given up, so no words stay for someone who didn't choose them.
+  // The threads that they listed stay too. All else that they have is given up, so no words stay
+  // for someone who didn't choose them.
   claim before give_up(_, _, ids) {
     any reading.load_outlines returned loaded {
       every entry in loaded {
-        if entry.is_kept_by(person.party) and not choice.keep.has(entry.id) { ids.has(entry.id) }
+        ids.has(entry.id) == (entry.is_kept_by(person.party) and not choice.names(entry))
       }
     }
   }
@@ -61,7 +58,7 @@ fn choose(person: Participant, edit tx: Tx, choice: Choice) {
   }
 
   entries = reading.load_outlines(edit tx, access.outlines(person.writer.reader))
-  given_up = retention.left_out(entries, person.party, Set.of(choice.keep))
+  given_up = retention.left_out(entries, person.party, choice)
     else fail error.conflict("You can only keep entries that you have.", code: "not_yours")
 
   give_up(edit tx, person, given_up.keys())

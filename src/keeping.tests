@@ -2,7 +2,7 @@ import keys
 import tasks
 import server/scenarios { checkpoint }
 import server/test_db
-import ./scene { stored, with_match }
+import ./scene { Six, outcome, stored, with_match, write_six }
 
 with scenarios
 with keys.Keys, KeyChecks = scene.test_keys()
@@ -147,6 +147,46 @@ test "a mistaken choice gives nothing up, and can't bring back what was removed"
     expect mo.sees() == ["met"]
     mo.keep([])
     expect mo.sees() == []
+  })
+}
+
+test "a choice keeps all that's left of a thread, even under a placeholder" {
+  with_match((cleo, mo, yara) => {
+    Six { g1, r3, .. } = write_six(mo, yara)
+    yara.remove(g1)
+    if each(false, true) { mo.remove(g1) }
+    cleo.end_match()
+    expect outcome(yara.try_choose([r3], threads: [g1])) == "204"
+    expect yara.sees() == ["-", "R1", "R2", "-", "R3"]
+  })
+}
+
+test "a choice's threads may repeat, and overlap its entries" {
+  with_match((cleo, mo, yara) => {
+    Six { n, r3, g2, .. } = write_six(mo, yara)
+    cleo.end_match()
+    expect outcome(mo.try_choose([r3, n], threads: [g2, n, g2])) == "204"
+    expect mo.sees() == ["N", "R3", "G2"] and yara.sees() == scene.all_six
+  })
+}
+
+test "a thread is only named by a goal or a note in the person's own view" {
+  with_match((cleo, mo, yara) => {
+    Six { g1, r1, g2, .. } = write_six(mo, yara)
+    elsewhere = scene.rematched(cleo, yara).young.goal("elsewhere")
+    yara.remove(g2)
+    cleo.end_match()
+    for id in [r1, g2, g2 + 1, elsewhere, -1] {
+      expect outcome(yara.try_choose([], threads: [id])) == "not_yours"
+      expect outcome(yara.try_choose([], threads: [g1, id])) == "not_yours"
+    }
+
+    for body in [`{"keep_threads":[1]}`, `{"keep":[],"keep_threads":null}`] {
+      expect yara.post("/choice", body).status() == 400
+    }
+
+    expect yara.get("").json_at("has_young_person_chosen") == "false"
+    expect yara.sees() == ["G1", "R1", "R2", "N", "R3"]
   })
 }
 

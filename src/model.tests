@@ -48,6 +48,14 @@ pub fn Model.forget_unclaimed(edit self) {
   }
 }
 
+pub fn Model.choose(edit self, who: Who, keep: [Int], threads: [Int]) {
+  @have_chosen.add(who)
+  for at in 0..@entries.size {
+    id = @entries[at].id
+    if not keep.has(id) and not threads.has(@top(id)) { _ = @entries[at].keepers.swap_remove(who) }
+  }
+}
+
 // ## What each person is told
 
 // A viewer of none is the coordinator, who reads all the words that exist.
@@ -62,6 +70,10 @@ pub fn Model.is_shown(self, entry: Entry, viewer: Who?) -> Bool {
 fn Model.shown_replies(self, entry: Entry, viewer: Who?) -> List<Int> {
   replies = @entries.filter(reply => reply.parent == some(entry.id) and @is_shown(reply, viewer))
   replies.map(reply => reply.id)
+}
+
+pub fn Model.can_name_thread(self, entry: Entry, who: Who) -> Bool {
+  entry.kind != "reply" and @is_shown(entry, who)
 }
 
 // Every field that an entry may be sent with.

@@ -1,6 +1,6 @@
 // Proves that a participant's view and choice don't depend on the other person's side, or on a
 // hold. Nothing calls this code. privacy.tests checks the same of whole replies.
-import ./retention { Outline, Outlines, Party, left_out, view }
+import ./retention { Choice, Outline, Outlines, Party, left_out, view }
 
 // Two states of one notebook, in which this person keeps the same entries. They may differ in what
 // the other keeps, and in which of the rest are held, erased or deleted.
@@ -51,13 +51,22 @@ pub proof fn view_depends_only_on_own_side(one: Outlines, other: Outlines, party
   }
 }
 
+// The database's rule entry_is_never_moved_or_relabeled keeps this true.
+spec fn have_same_threads(one: [Outline], other: [Outline]) -> Bool {
+  every entry in one {
+    every twin in other {
+      if twin.id == entry.id { twin.thread_id == entry.thread_id }
+    }
+  }
+}
+
 pub proof fn refusal_depends_only_on_own_side(
   one: Outlines,
   other: Outlines,
   party: Party,
-  keep: Set<Int>,
+  choice: Choice,
 ) {
-  require have_same_side(one, other, party)
+  require have_same_side(one, other, party), have_same_threads(one, other)
 
-  claim (left_out(one, party, keep) is none) == (left_out(other, party, keep) is none)
+  claim (left_out(one, party, choice) is none) == (left_out(other, party, choice) is none)
 }

@@ -1,4 +1,5 @@
 // Which entries remain, and for whom. These are pure rules, which never see an entry's words.
+import json { Json }
 import sql { Row }
 
 pub type Party = mentor | young_person
@@ -95,21 +96,42 @@ fn ids_where(entries: Outlines, test: pure fn(Outline) -> Bool) -> Set<Int> {
 
 // ## Choosing what to keep
 
-// Returns the ids that someone gives up by keeping only `keep`. Returns none if that names an entry
-// which they don't have, since a mistyped id would otherwise cost them the one that they meant.
-pub fn left_out(entries: Outlines, party: Party, keep: Set<Int>) -> Set<Int>? {
-  claim (result is not none) == every id in keep {
-    any entry in entries { entry.id == id and entry.is_kept_by(party) }
-  }
+// `keep` has no default, so that an empty body can't give everything up.
+pub data Choice is Json { keep: List<Int>, keep_threads: List<Int> = [] }
+
+pub spec fn Choice.names(self, entry: Outline) -> Bool {
+  @keep.has(entry.id) or @keep_threads.has(entry.thread_id)
+}
+
+// Returns the ids that someone gives up by this choice. Returns none if it names an entry or a
+// thread which they don't have, since a mistyped id would otherwise cost them the one that they
+// meant.
+pub fn left_out(entries: Outlines, party: Party, choice: Choice) -> Set<Int>? {
+  claim (result is not none)
+    == ((every id in choice.keep {
+      any entry in entries { entry.id == id and entry.is_kept_by(party) }
+    })
+      and every id in choice.keep_threads {
+        any entry in entries { entry.thread_id == id and entry.is_kept_by(party) }
+      })
 
   claim if result is some(given_up) {
     every entry in entries {
-      given_up.has(entry.id) == (entry.is_kept_by(party) and not keep.has(entry.id))
+      given_up.has(entry.id) == (entry.is_kept_by(party) and not choice.names(entry))
     }
   }
 
-  kept = ids_where(entries, entry => entry.is_kept_by(party))
-  if kept.has_all(keep) { kept.difference(keep) } else { none }
+  (ids, threads) = (Set.of(choice.keep), Set.of(choice.keep_threads))
+
+  // A goal or a note is in their view, whole or as a placeholder, just if they keep some of its
+  // thread.
+  own_ids = ids_where(entries, entry => entry.is_kept_by(party))
+  own_threads =
+    Set.of(entries.filter(entry => entry.is_kept_by(party)).map(entry => entry.thread_id))
+  if not own_ids.has_all(ids) or not own_threads.has_all(threads) { return none }
+
+  ids_where(entries, entry => entry.is_kept_by(party) and not threads.has(entry.thread_id))
+    .difference(ids)
 }
 
 // ## What is destroyed

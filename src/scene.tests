@@ -93,6 +93,19 @@ pub fn Seat.goal(self, text: Str) -> Int { @try_write("goal", text).int_at("id")
 pub fn Seat.note(self, text: Str) -> Int { @try_write("note", text).int_at("id") }
 pub fn Seat.reply(self, entry_id: Int, text: Str) -> Int { @try_reply(entry_id, text).int_at("id") }
 
+// Three threads: a goal with a chain of two replies, a note with one reply, and a goal alone.
+pub data Six { g1: Int, r1: Int, r2: Int, n: Int, r3: Int, g2: Int }
+
+pub fn write_six(mentor: Seat, young: Seat) -> Six {
+  g1 = young.goal("G1")
+  r1 = mentor.reply(g1, "R1")
+  r2 = young.reply(r1, "R2")
+  n = mentor.note("N")
+  Six { g1, r1, r2, n, r3: young.reply(n, "R3"), g2: young.goal("G2") }
+}
+
+pub const all_six: List<Text> = ["G1", "R1", "R2", "N", "R3", "G2"]
+
 // The text of each entry on the first page, with "-" for a placeholder.
 pub fn Seat.sees(self) -> List<Text> {
   page = @get("/entries")
@@ -124,6 +137,19 @@ pub fn Seat.try_keep(self, ids: [Int]) -> Reply {
 }
 
 pub fn Seat.keep(self, ids: [Int]) { expect @try_keep(ids).status() == 204 }
+
+pub fn choice(keep: [Int], threads: [Int]) -> Text {
+  json.object().put("keep", keep).put("keep_threads", threads).finish()
+}
+
+pub fn Seat.try_choose(self, keep: [Int], threads: [Int]) -> Reply {
+  @post("/choice", choice(keep, threads))
+}
+
+// The code of a 409, or else the status.
+pub fn outcome(reply: Reply) -> Text {
+  if reply.status() == 409 { reply.text_at("code") } else { "{reply.status()}" }
+}
 
 // Holds an entry's thread, or given none, the whole notebook.
 pub fn Seat.try_hold(self, entry_id: Int?) -> Reply {
