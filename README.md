@@ -53,6 +53,7 @@ Callers send a bearer token. Below, `…` is `/notebooks/:id`, which is 404 to a
 | `DELETE …/entries/:id` | the two | Removes their own side |
 | `POST …/end` | all three | Ends the match |
 | `POST …/choice` | the two | `{keep, keep_threads}` lists the ids of entries and, optionally, of threads. It removes their side of everything else |
+| `POST …/choice/preview` | the two | Takes a choice, changes nothing, and returns `{keeps, gives_up, goals_given_up, placeholders}` |
 | `POST …/carried-goals` | young person | `{from_notebook_id, goal_ids}` copies goals into this notebook |
 | `POST …/holds` | its coordinator | `{reason, entry_id}` holds that entry's thread, or with no entry, the notebook |
 | `GET …/holds`, `POST …/holds/:id/release` | its coordinator | Lists holds, and ends one |

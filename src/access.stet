@@ -140,6 +140,12 @@ pub fn Notebook.has_chosen(self, party: Party) -> Bool {
   }
 }
 
+pub fn Notebook.check_ended(self) {
+  if @ended_at is none {
+    fail error.conflict("The match hasn't ended.", code: "match_active")
+  }
+}
+
 fn notebooks_with(id: Int) -> sql.Writable<Notebook, sql.Everyone> {
   Notebook.rows().where_any(["mentor_id = {id}", "young_person_id = {id}", "coordinator_id = {id}"])
 }
@@ -206,6 +212,19 @@ pub Writer is verbs.Caller<User> {
   checks = ["in_notebook"]
   fn admit(take by: SignedIn<User>, path: InNotebook, edit tx: Tx) -> Writer {
     lock(edit tx, by, path.notebook_id)
+  }
+}
+
+// A Reader who is the mentor or the young person.
+pub check ReadingParticipant { pub readonly reader: Reader, pub readonly party: Party }
+
+pub ReadingParticipant is verbs.Caller<User> {
+  checks = ["in_notebook", "participant"]
+  may_write = false
+  fn admit(take by: SignedIn<User>, path: InNotebook, edit tx: Tx) -> ReadingParticipant {
+    reader = open(edit tx, by, path.notebook_id)
+    :participant(party) = reader.viewer else fail error.forbidden()
+    ReadingParticipant { reader, party }
   }
 }
 

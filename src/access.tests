@@ -30,6 +30,7 @@ fn set_up(name: Str) -> Customer {
   note = first.mentor.note("{name}'s earlier note")
   _ = first.mentor.reply(goal, "{name}'s earlier reply")
   first.coordinator.end_match()
+  _ = first.young.try_preview([note], threads: [goal])
   first.mentor.keep([goal, note])
 
   mentor = scene.add_person("{name} next mentor", "mentor")

@@ -3,7 +3,7 @@
 import json { Json }
 import keys
 import server/scenarios
-import ./model { Entry, Hold, Model, Shown, Who, Why }
+import ./model { Entry, Hold, Model, Preview, Shown, Who, Why }
 import ./scene { Person, Seat, Trio }
 
 with scenarios
@@ -120,6 +120,12 @@ fn Book.choose(edit self, who: Who, wishes: Wishes, is_careful: Bool) {
     none
   } else {
     "not_yours"
+  }
+
+  preview = @seat(who).try_preview(keep, threads)
+  expect scene.outcome(preview) == (refusal else "200")
+  if refusal is none {
+    expect json.decode_strict<Preview>(preview.body) == @model.preview(who, keep, threads)
   }
 
   outcome = scene.outcome(@seat(who).try_choose(keep, threads))

@@ -1,17 +1,19 @@
 // A participant gives up their own side of entries. No reply says what became of the entry, since
 // that would tell them what the other person keeps, or that there's a hold.
 import error
+import json { Json }
 import server/db { Tx }
 import server/http
 import server/verbs { Verbs }
-import ./access { Participant, User }
+import ./access { Participant, Reader, ReadingParticipant, User }
 import ./cleanup
 import ./reading
-import ./retention { Choice }
+import ./retention { Choice, Outlines, Party }
 
 pub fn add_routes(edit router: http.Router<User>) {
   router.change("DELETE /notebooks/:notebook_id/entries/:entry_id", remove_entry)
   router.change("POST /notebooks/:notebook_id/choice", choose)
+  router.query("POST /notebooks/:notebook_id/choice/preview", preview)
 }
 
 // The replies to it are entries of their own, and stay.
@@ -48,18 +50,8 @@ fn choose(person: Participant, edit tx: Tx, choice: Choice) {
   claim if succeeds { give_up returned _ }
   claim after give_up returned _ { cleanup.destroy_unclaimed(thread_id: none) called }
 
-  notebook = person.notebook()
-  if notebook.ended_at is none {
-    fail error.conflict("The match hasn't ended.", code: "match_active")
-  }
-
-  if notebook.has_chosen(person.party) {
-    fail error.conflict("You've already chosen what to keep.", code: "already_chosen")
-  }
-
-  entries = reading.load_outlines(edit tx, access.outlines(person.writer.reader))
-  given_up = retention.left_out(entries, person.party, choice)
-    else fail error.conflict("You can only keep entries that you have.", code: "not_yours")
+  person.notebook().check_ended()
+  (_, given_up) = plan_choice(edit tx, person.writer.reader, person.party, choice)
 
   give_up(edit tx, person, given_up.keys())
   locked = access.locked_notebook(person.writer)
@@ -69,6 +61,41 @@ fn choose(person: Participant, edit tx: Tx, choice: Choice) {
   })
 
   cleanup.destroy_unclaimed(edit tx, person.writer, none)
+}
+
+data Preview is Json {
+  keeps: List<Int>,
+  gives_up: List<Int>,
+  goals_given_up: List<Int>,
+  placeholders: List<Int>,
+}
+
+fn preview(person: ReadingParticipant, edit tx: Tx, choice: Choice) -> Preview {
+  (entries, given_up) = plan_choice(edit tx, person.reader, person.party, choice)
+  view = retention.view_without(entries, person.party, given_up)
+  own = access.readable_entries(person.reader)
+  goals = tx.all<Int>("select id from {own} where kind = 'goal' order by id")
+
+  Preview {
+    keeps: view.whole.keys().sorted(),
+    gives_up: given_up.keys().sorted(),
+    goals_given_up: goals.filter(id => given_up.has(id)),
+    placeholders: view.shown.difference(view.whole).keys().sorted(),
+  }
+}
+
+// Returns the notebook's entries, and the ids of those that the choice gives up. A choice and its
+// preview both ask this, so they can't disagree.
+fn plan_choice(edit tx: Tx, reader: Reader, party: Party, choice: Choice) -> (Outlines, Set<Int>) {
+  if reader.notebook.has_chosen(party) {
+    fail error.conflict("You've already chosen what to keep.", code: "already_chosen")
+  }
+
+  entries = reading.load_outlines(edit tx, access.outlines(reader))
+  given_up = retention.left_out(entries, party, choice)
+    else fail error.conflict("You can only keep entries that you have.", code: "not_yours")
+
+  (entries, given_up)
 }
 
 // The database refuses this unless the side that it takes belongs to `last_removed_by`.

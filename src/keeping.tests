@@ -1,7 +1,9 @@
+import json
 import keys
 import tasks
 import server/scenarios { checkpoint }
 import server/test_db
+import ./model
 import ./scene { Six, outcome, stored, with_match, write_six }
 
 with scenarios
@@ -150,14 +152,25 @@ test "a mistaken choice gives nothing up, and can't bring back what was removed"
   })
 }
 
-test "a choice keeps all that's left of a thread, even under a placeholder" {
+test "a choice keeps all that's left of a thread, even under a placeholder, as its preview said" {
   with_match((cleo, mo, yara) => {
-    Six { g1, r3, .. } = write_six(mo, yara)
+    Six { g1, r1, r2, n, r3, g2 } = write_six(mo, yara)
     yara.remove(g1)
     if each(false, true) { mo.remove(g1) }
     cleo.end_match()
+    expect json.decode_strict<model.Preview>(yara.try_preview([r3], threads: [g1]).body)
+      == model.Preview {
+        keeps: [r1, r2, r3],
+        gives_up: [n, g2],
+        goals_given_up: [g2],
+        placeholders: [g1, n],
+      }
+
+    expect yara.sees() == ["-", "R1", "R2", "N", "R3", "G2"]
+
     expect outcome(yara.try_choose([r3], threads: [g1])) == "204"
     expect yara.sees() == ["-", "R1", "R2", "-", "R3"]
+    for id in [r3, g2] { expect outcome(yara.try_preview([id])) == "already_chosen" }
   })
 }
 
@@ -177,16 +190,36 @@ test "a thread is only named by a goal or a note in the person's own view" {
     yara.remove(g2)
     cleo.end_match()
     for id in [r1, g2, g2 + 1, elsewhere, -1] {
+      expect outcome(yara.try_preview([], threads: [id])) == "not_yours"
       expect outcome(yara.try_choose([], threads: [id])) == "not_yours"
       expect outcome(yara.try_choose([], threads: [g1, id])) == "not_yours"
     }
 
     for body in [`{"keep_threads":[1]}`, `{"keep":[],"keep_threads":null}`] {
-      expect yara.post("/choice", body).status() == 400
+      for path in ["/choice", "/choice/preview"] { expect yara.post(path, body).status() == 400 }
     }
 
     expect yara.get("").json_at("has_young_person_chosen") == "false"
     expect yara.sees() == ["G1", "R1", "R2", "N", "R3"]
+  })
+}
+
+test "a participant may preview during the match, and no table changes" {
+  with_match((cleo, mo, yara) => {
+    Six { g1, r1, r2, n, r3, g2 } = write_six(mo, yara)
+    var retrying = copy mo
+    retrying.person.client = mo.person.client.with_header("idempotency-key", "k")
+    before = test_db.read_rows()
+    expect json.decode_strict<model.Preview>(retrying.post("/choice/preview", `{"keep":[]}`).body)
+      == model.Preview {
+        keeps: [],
+        gives_up: [g1, r1, r2, n, r3, g2],
+        goals_given_up: [g1, g2],
+        placeholders: [],
+      }
+
+    expect cleo.try_preview([]).status() == 403
+    expect test_db.read_rows() == before
   })
 }
 

@@ -107,6 +107,28 @@ pub fn Model.sees(self, viewer: Who?) -> List<Shown> {
   })
 }
 
+pub data Preview is Json {
+  keeps: List<Int>,
+  gives_up: List<Int>,
+  goals_given_up: List<Int>,
+  placeholders: List<Int>,
+}
+
+// Makes the choice in a copy, and compares the person's views.
+pub fn Model.preview(self, who: Who, keep: [Int], threads: [Int]) -> Preview {
+  var after = copy self
+  after.choose(who, keep, threads)
+  after.forget_unclaimed()
+  keeps = after.sees(who).filter(entry => entry.state == "whole").map(entry => entry.id)
+  lost = @sees(who).filter(entry => entry.state == "whole" and not keeps.has(entry.id))
+  Preview {
+    keeps,
+    gives_up: lost.map(entry => entry.id),
+    goals_given_up: lost.filter(entry => entry.kind == some("goal")).map(entry => entry.id),
+    placeholders: after.sees(who).filter(entry => entry.state != "whole").map(entry => entry.id),
+  }
+}
+
 pub data Keeper { party: Who, because: Text }
 
 pub data Why is Json {

@@ -12,12 +12,21 @@ with keys.Keys, KeyChecks = scene.test_keys()
 // These go on to the end of the match, and try each id before and after its removal.
 fn probe(seat: Seat, ids: [Int]) {
   for id in ids {
+    _ = (seat.try_preview([id]), seat.try_preview([], threads: [id]))
     _ = (seat.try_remove(id), seat.try_remove(id), seat.try_reply(id, "still there?"))
+    _ = (seat.try_preview([id]), seat.try_preview([], threads: [id]))
     _ = (seat.get("/entries"), seat.get("/entries?limit=1"), seat.get("/entries/{id}/why"))
   }
 
   _ = (seat.try_write("note", "which id is next?"), seat.post("/end"))
-  for id in ids { _ = seat.try_keep([id]) }
+  for id in ids {
+    _ = (
+      seat.try_keep([id]),
+      seat.try_preview([], threads: [id]),
+      seat.try_choose([], threads: [id]),
+    )
+  }
+
   _ = (seat.try_keep([]), seat.get(""))
 }
 

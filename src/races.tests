@@ -207,7 +207,9 @@ test "no route saves a token's write after the admin is told that the token is r
   scene.with_server(() => {
     for (method, pattern) in scenarios.served_routes() {
       route = "{method} {pattern}"
-      if method == "GET" or admin_writes.has(route) { continue }
+      if method == "GET" or route.ends_with("/choice/preview") or admin_writes.has(route) {
+        continue
+      }
 
       var seen = Set<Text>()
       for head_start in -longest_head_start..=longest_head_start {

@@ -134,6 +134,12 @@ pub fn left_out(entries: Outlines, party: Party, choice: Choice) -> Set<Int>? {
     .difference(ids)
 }
 
+// What someone would see once they'd given up those entries.
+pub fn view_without(entries: Outlines, party: Party, given_up: Set<Int>) -> View {
+  whole = ids_where(entries, entry => entry.is_kept_by(party) and not given_up.has(entry.id))
+  View { shown: with_ancestors(entries, whole), whole }
+}
+
 // ## What is destroyed
 
 // A safety hold that's in force. It covers one thread, or the whole notebook if it names none.

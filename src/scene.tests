@@ -146,6 +146,10 @@ pub fn Seat.try_choose(self, keep: [Int], threads: [Int]) -> Reply {
   @post("/choice", choice(keep, threads))
 }
 
+pub fn Seat.try_preview(self, keep: [Int], threads: [Int] = []) -> Reply {
+  @post("/choice/preview", choice(keep, threads))
+}
+
 // The code of a 409, or else the status.
 pub fn outcome(reply: Reply) -> Text {
   if reply.status() == 409 { reply.text_at("code") } else { "{reply.status()}" }
