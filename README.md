@@ -11,8 +11,11 @@ NOTES.md has the rules, and the choices that were made where SPEC.md is silent.
     stet run        # serves http://127.0.0.1:8080, on a development database
     stet release    # writes a release to out/, which runs on the Postgres in DATABASE_URL
 
-HOST and PORT say where it listens, and HOSTS lists the names that it answers to. With the same
-ADMIN_TOKEN in another shell, and a new database:
+HOST and PORT say where it listens, and HOSTS lists the names that it answers to. NOTICE_SECONDS
+is how long a notice gives a mentor to choose, or 14 days if it's unset. The server won't start unless
+it's from 1 to 31536000, in digits alone.
+
+With the same ADMIN_TOKEN in another shell, and a new database:
 
 ```sh
 api() { curl -s -X "$2" "127.0.0.1:8080$3" -H "Authorization: Bearer $1" ${4:+--json "$4"}; echo; }
@@ -58,11 +61,15 @@ Callers send a bearer token. Below, `…` is `/notebooks/:id`, which is 404 to a
 | `POST …/holds` | its coordinator | `{reason, entry_id}` holds that entry's thread, or with no entry, the notebook |
 | `GET …/holds`, `POST …/holds/:id/release` | its coordinator | Lists holds, and ends one |
 | `GET …/entries/:id/why` | its coordinator | `{state, kept_by, held_by, holds_replies}` |
+| `POST …/notice` | its coordinator | Gives the mentor of an ended match a time to choose by |
 | `GET /healthz` | anyone | Whether the server is up |
 
 A list is `{items, next}`, and takes `?limit=` (up to 100) and `?after=` (the last page's `next`).
 An error is `{error}`, with a `code` on a 409. A write that's retried with the same
 `idempotency-key` header is done once, apart from making a token.
+
+A notebook's `notice` is null or `{given_by, due_at, lapsed_by, lapsed_at}`, and is always null for
+the young person.
 
 ## How sure it is
 

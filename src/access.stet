@@ -99,7 +99,8 @@ pub fn Coordinator.id(self) -> Int { @caller.id.account_id }
 
 // ## Notebooks
 
-// Each match has one notebook, and this row stands for both.
+// Each match has one notebook, and this row stands for both. It isn't Json, since the young person
+// mustn't be sent its notice.
 pub data Notebook is Row {
   id: Int,
   mentor_id: Int,
@@ -109,16 +110,18 @@ pub data Notebook is Row {
   ended_at: Moment?,
   has_mentor_chosen: Bool,
   has_young_person_chosen: Bool,
+  notice_given_by: Int?,
+  notice_due_at: Moment?,
+  lapsed_by: Int?,
+  lapsed_at: Moment?,
 }
-
-pub Notebook is Json { writes_null = true }
 
 Notebook is tables.Shared {
   name = "notebook"
   fixed = ["mentor_id", "young_person_id"]
 }
 
-fn Notebook.viewer(self, id: Int) -> Viewer? {
+pub fn Notebook.viewer(self, id: Int) -> Viewer? {
   // Nobody acts for another person's side, and a stranger has no part at all.
   claim if result == some(:participant(:mentor)) { id == @mentor_id }
   claim if result == some(:participant(:young_person)) { id == @young_person_id }

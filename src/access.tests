@@ -54,6 +54,7 @@ fn set_up(name: Str) -> Customer {
   // A match for the test to try /end on.
   ended = scene.matched(first.coordinator.person, first.mentor.person, first.young.person)
   ended.mentor.end_match()
+  ended.coordinator.give_notice()
 
   (coordinator, young) = (first.coordinator.person.client, first.young.person.client)
   mentors: List<TestClient> = [first.mentor.person.client, mentor.client]

@@ -298,5 +298,30 @@ pub Migrations is db.Schema {
         """,
     ),
     db_rules.drop("held_is_never_erased"),
+
+    // A notice gives the mentor a time to choose by. A lapse is the coordinator's choosing for
+    // them.
+    db.step(
+      "add_notebook_notice",
+      """
+        alter table notebook
+          add column notice_given_by bigint references account,
+          add column notice_due_at timestamptz,
+          add column lapsed_by bigint references account,
+          add column lapsed_at timestamptz,
+          add constraint notice_is_whole check ((notice_given_by is null) = (notice_due_at is null)),
+          add constraint lapse_is_whole check ((lapsed_by is null) = (lapsed_at is null))
+        """,
+    ),
+    db_rules.on_update(
+      "notice_is_given_once_after_the_end",
+      "notebook",
+      """
+        (new.notice_given_by is not distinct from old.notice_given_by
+          and new.notice_due_at is not distinct from old.notice_due_at)
+        or (old.notice_due_at is null and old.ended_at is not null and not old.has_mentor_chosen
+          and new.notice_given_by = old.coordinator_id)
+        """,
+    ),
   ]
 }

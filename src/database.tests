@@ -212,6 +212,28 @@ test "the database refuses a removal that goes on to take the other side" {
   })
 }
 
+test "the database takes one notice, from the coordinator, while the mentor's choice is awaited" {
+  with_match((cleo, mo, yara) => {
+    rule = "notice_is_given_once_after_the_end"
+    expect refusal(notice_from(cleo)).contains(rule)
+    cleo.end_match()
+    expect refusal(notice_from(yara)).contains(rule)
+    if each(true, false) {
+      cleo.give_notice()
+      expect refusal("update notebook set notice_given_by = null, notice_due_at = null")
+        .contains(rule)
+    } else {
+      mo.keep([])
+    }
+
+    expect refusal(notice_from(cleo)).contains(rule)
+  })
+}
+
+fn notice_from(seat: Seat) -> sql.Statement {
+  "update notebook set notice_given_by = {seat.person.id}, notice_due_at = now()"
+}
+
 test "the database refuses a new entry that's by a third person, or that one of the two lacks" {
   with_match((cleo, mo, _) => {
     for (author, is_shared) in [(cleo, true), (mo, false)] {

@@ -11,6 +11,7 @@ import server/http
 import ./access { Reader, Role, User }
 import ./accounts
 import ./carrying
+import ./closing
 import ./database
 import ./holds
 import ./keeping
@@ -31,6 +32,7 @@ fn add_routes(edit router: http.Router<User>) {
   holds.add_routes(edit router)
   why.add_routes(edit router)
   carrying.add_routes(edit router)
+  closing.add_routes(edit router)
   router.health("/healthz", () => true)
 }
 
@@ -44,6 +46,8 @@ pub fn main() {
     fail config.invalid("ADMIN_TOKEN", "it's under 16 bytes, so it could be guessed")
   }
 
+  notice_period = closing.read_notice_period()
+
   // This fits the longest entry with every character escaped, and a choice to keep a full notebook.
   http_config = http.Config { max_body: 256 << 10, staff_role: Int(Role.admin) }
 
@@ -56,7 +60,7 @@ pub fn main() {
   opened.migrate<database.Migrations>()
 
   cores.each(config.core_count(port), _ => {
-    with Db = opened {
+    with Db = opened, settings.Given = settings.give(notice_period) {
       http.serve(
         host,
         port,

@@ -7,6 +7,7 @@ import server/owned
 import server/verbs { Verbs }
 import ./access { Admin, Coordinator, Notebook, Reader, Role, User, Writer }
 import ./accounts { Account, Added }
+import ./retention { Viewer }
 
 pub fn add_routes(edit router: http.Router<User>) {
   router.change("POST /notebooks", start_match)
@@ -36,11 +37,57 @@ fn check_role(edit tx: Tx, caller: SignedIn<User>, field: Str, id: Int, role: Ro
   _ = error.check_field(field, found, "has to be an account with that role")
 }
 
-fn list_notebooks(caller: SignedIn<User>, paging: owned.Wanted<100>) -> Page<Notebook> {
-  db.page<Notebook>(access.own_notebooks(caller), "id", paging.page())
+data Notice { given_by: Int, due_at: Moment, lapsed_by: Int?, lapsed_at: Moment? }
+Notice is Json { writes_null = true }
+
+data Shown {
+  id: Int,
+  mentor_id: Int,
+  young_person_id: Int,
+  coordinator_id: Int,
+  started_at: Moment,
+  ended_at: Moment?,
+  has_mentor_chosen: Bool,
+  has_young_person_chosen: Bool,
+  notice: Notice?,
 }
 
-fn show_notebook(reader: Reader, edit _tx: Tx) -> Notebook { reader.notebook }
+Shown is Json { writes_null = true }
+
+fn shown_to(viewer: Viewer, notebook: Notebook) -> Shown {
+  Shown {
+    id: notebook.id,
+    mentor_id: notebook.mentor_id,
+    young_person_id: notebook.young_person_id,
+    coordinator_id: notebook.coordinator_id,
+    started_at: notebook.started_at,
+    ended_at: notebook.ended_at,
+    has_mentor_chosen: notebook.has_mentor_chosen,
+    has_young_person_chosen: notebook.has_young_person_chosen,
+    notice: if viewer == :participant(:young_person) { none } else { notice_of(notebook) },
+  }
+}
+
+fn notice_of(notebook: Notebook) -> Notice? {
+  Notice {
+    given_by: try notebook.notice_given_by,
+    due_at: try notebook.notice_due_at,
+    lapsed_by: notebook.lapsed_by,
+    lapsed_at: notebook.lapsed_at,
+  }
+}
+
+fn list_notebooks(caller: SignedIn<User>, paging: owned.Wanted<100>) -> Page<Shown> {
+  page = db.page<Notebook>(access.own_notebooks(caller), "id", paging.page())
+  items = page.items.map(notebook => {
+    viewer = notebook.viewer(caller.id.account_id) else panic("these are the caller's notebooks")
+    shown_to(viewer, notebook)
+  })
+
+  Page { items, next: page.next }
+}
+
+fn show_notebook(reader: Reader, edit _tx: Tx) -> Shown { shown_to(reader.viewer, reader.notebook) }
 
 fn list_people(reader: Reader, edit tx: Tx, paging: owned.Wanted<100>) -> Page<Account> {
   tx.page<Account>(access.people_of(reader), "id", paging.page())

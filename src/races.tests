@@ -148,6 +148,17 @@ test "a goal is carried before its removal, or is refused" {
   expect seen == ["201 204 [swim]", "409 204 []"]
 }
 
+test "a notice is given before the mentor's choice, or is refused" {
+  set_time_limit(2m)
+  seen = outcomes((cleo, mo, _, head_start) => {
+    cleo.end_match()
+    statuses = race(head_start, () => cleo.post("/notice"), () => mo.try_keep([]))
+    "{statuses} {if mo.get("").json_at("notice") == "null" { "none" } else { "given" }}"
+  })
+
+  expect seen == ["204 204 given", "409 204 none"]
+}
+
 // ## Replacing a token
 
 // The admin's token is a setting, and can't be replaced while the server runs.
@@ -188,6 +199,10 @@ fn write_to(route: Str, cleo: Seat, mo: Seat, yara: Seat) -> (Person, Call) {
         scene.rematched(cleo, yara).young.path("/carried-goals"),
         carry.finish(),
       )
+    }
+    "POST …/notice" => {
+      cleo.end_match()
+      request(cleo, "POST", cleo.path("/notice"))
     }
     "POST …/holds" => request(cleo, "POST", cleo.path("/holds"), `{"reason":"a worry"}`)
     "POST …/holds/:hold_id/release" =>

@@ -163,6 +163,8 @@ pub fn Seat.try_hold(self, entry_id: Int?) -> Reply {
 pub fn Seat.hold(self, entry_id: Int?) -> Int { @try_hold(entry_id).int_at("id") }
 pub fn Seat.release(self, hold_id: Int) { expect @post("/holds/{hold_id}/release").status() == 204 }
 
+pub fn Seat.give_notice(self) { expect @post("/notice").status() == 204 }
+
 // Matches the same young person with a new mentor.
 pub fn rematched(coordinator: Seat, young: Seat) -> Trio {
   matched(coordinator.person, add_person("new mentor", "mentor"), young.person)

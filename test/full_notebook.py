@@ -99,6 +99,10 @@ def run():
     assert [entry["text"] for entry in read_all(nia, second)] == [LONGEST] * 100
 
 
+empty = {**os.environ, "ADMIN_TOKEN": ADMIN, "NOTICE_SECONDS": ""}
+refused = subprocess.run([os.environ["PROGRAM"]], env=empty, capture_output=True, timeout=30)
+assert refused.returncode == 2 and b"NOTICE_SECONDS" in refused.stderr
+
 server = subprocess.Popen(
     [os.environ["PROGRAM"]], env={**os.environ, "ADMIN_TOKEN": ADMIN}, stderr=open("server.log", "w")
 )
