@@ -62,6 +62,7 @@ Callers send a bearer token. Below, `…` is `/notebooks/:id`, which is 404 to a
 | `GET …/holds`, `POST …/holds/:id/release` | its coordinator | Lists holds, and ends one |
 | `GET …/entries/:id/why` | its coordinator | `{state, kept_by, held_by, holds_replies}` |
 | `POST …/notice` | its coordinator | Gives the mentor of an ended match a time to choose by |
+| `POST …/lapse` | its coordinator | From that time on, makes the mentor's choice for them, keeping nothing |
 | `GET /healthz` | anyone | Whether the server is up |
 
 A list is `{items, next}`, and takes `?limit=` (up to 100) and `?after=` (the last page's `next`).

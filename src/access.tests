@@ -51,10 +51,12 @@ fn set_up(name: Str) -> Customer {
   spare = scene.matched(first.coordinator.person, leaver, first.young.person)
   _ = spare.mentor.note("{name}'s spare note")
 
-  // A match for the test to try /end on.
+  // A match for the test to try /end, /notice and /lapse on.
   ended = scene.matched(first.coordinator.person, first.mentor.person, first.young.person)
   ended.mentor.end_match()
   ended.coordinator.give_notice()
+  scenarios.move_clock(scene.usual_notice)
+  ended.coordinator.lapse()
 
   (coordinator, young) = (first.coordinator.person.client, first.young.person.client)
   mentors: List<TestClient> = [first.mentor.person.client, mentor.client]

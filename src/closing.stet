@@ -7,9 +7,13 @@ import server/http
 import server/row
 import server/verbs { Verbs }
 import ./access { Notebook, User, WritingOverseer }
+import ./cleanup
+import ./keeping
+import ./reading
 
 pub fn add_routes(edit router: http.Router<User>) {
   router.change("POST /notebooks/:notebook_id/notice", give_notice)
+  router.change("POST /notebooks/:notebook_id/lapse", lapse)
 }
 
 pub type NoticePeriod { length: Duration }
@@ -34,6 +38,28 @@ fn give_notice(overseer: WritingOverseer, edit tx: Tx) {
     update {access.locked_notebook(overseer.writer)}
     set notice_given_by = {overseer.id}, notice_due_at = {due_at}
     """)
+}
+
+// Makes the mentor's choice for them, keeping nothing.
+fn lapse(overseer: WritingOverseer, edit tx: Tx) {
+  writer = overseer.writer
+  check_waits_for_mentor(writer.reader.notebook)
+  due_at = writer.reader.notebook.notice_due_at
+    else fail error.conflict("The mentor hasn't been given notice.", code: "no_notice")
+
+  now = current_time(edit tx)
+  if now < due_at {
+    fail error.conflict("The mentor still has time to choose.", code: "not_due")
+  }
+
+  entries = reading.load_outlines(edit tx, access.outlines(writer.reader))
+  ids = entries.filter(entry => entry.is_kept_by_mentor).map(entry => entry.id)
+  keeping.give_up(edit tx, writer, :mentor, overseer.id, ids)
+  tx.execute("""
+    update {access.locked_notebook(writer)}
+    set has_mentor_chosen = true, lapsed_by = {overseer.id}, lapsed_at = {now}
+    """)
+  cleanup.destroy_unclaimed(edit tx, writer, none)
 }
 
 fn check_waits_for_mentor(notebook: Notebook) {

@@ -5,7 +5,7 @@ import server/scenarios { checkpoint, wait }
 import server/test_db
 import ./database
 import ./main
-import ./scene { Seat, outcome }
+import ./scene { Seat, Six, all_six, outcome, stored, write_six }
 
 with scenarios
 with keys.Keys, KeyChecks = scene.test_keys()
@@ -73,5 +73,119 @@ test "any other NOTICE_SECONDS stops the server before it reaches the database" 
     scenarios.start(["NOTICE_SECONDS={value}"])
     expect since.exit_codes() == [2] and since.was_logged("NOTICE_SECONDS")
     expect since.outgoing_calls("").is_empty()
+  })
+}
+
+// ## Lapses
+
+test "a lapse is refused until the match has ended and the whole notice has run" {
+  with_match((cleo, mo, yara) => {
+    _ = write_six(mo, yara)
+    expect outcome(cleo.post("/lapse")) == "match_active"
+    cleo.end_match()
+    expect outcome(cleo.post("/lapse")) == "no_notice"
+    cleo.give_notice()
+    expect outcome(cleo.post("/lapse")) == "not_due"
+
+    due_at = time_at(cleo, "notice.due_at")
+    var sent_at = Clock.now()
+    while outcome(cleo.post("/lapse")) == "not_due" {
+      expect sent_at < due_at and mo.sees() == all_six
+      wait(1ms)
+      sent_at = Clock.now()
+    }
+
+    expect max(due_at, sent_at) <= time_at(mo, "notice.lapsed_at") <= Clock.now()
+    expect mo.sees() == [] and yara.sees() == all_six
+    for reply in [cleo.post("/lapse"), cleo.post("/notice"), mo.try_keep([]), mo.try_preview([])] {
+      expect outcome(reply) == "already_chosen"
+    }
+  })
+}
+
+test "only the notebook's coordinator gives notice or makes a choice lapse" {
+  with_match((cleo, mo, yara) => {
+    cleo.make_overdue()
+    dev = Seat { ..copy cleo, person: scene.add_person("dev", "coordinator") }
+    for path in ["/notice", "/lapse"] {
+      expect [mo, yara, dev].map(seat => seat.post(path).status()) == [403, 403, 404]
+      expect scene.admin().post(cleo.path(path), "").status() == 404
+    }
+
+    expect cleo.get("").json_at("has_mentor_chosen") == "false"
+  })
+}
+
+test "a lapse spares what the young person keeps, and what's held" {
+  with_match((cleo, mo, yara) => {
+    Six { r2, n, g2, .. } = write_six(mo, yara)
+    cleo.end_match()
+    yara.keep([r2])
+    hold = cleo.hold(n)
+
+    cleo.give_notice()
+    wait(2s)
+    cleo.lapse()
+    expect mo.sees() == [] and yara.sees() == ["-", "-", "R2"]
+    expect cleo.sees() == ["-", "-", "R2", "N", "R3"]
+    expect cleo.get("/entries/{g2}/why").status() == 404
+
+    cleo.release(hold)
+    expect stored() == ["-", "-", "R2"]
+  })
+}
+
+test "nothing lapses by itself, and a mentor's choice stands whenever it's made" {
+  with_match((cleo, mo, yara) => {
+    note = write_six(mo, yara).n
+    cleo.end_match()
+    if each(none, some(0s), some(1m)) is some(delay) {
+      cleo.give_notice()
+      wait(delay)
+    }
+
+    expect mo.sees() == all_six
+    mo.keep([note])
+    expect outcome(cleo.post("/lapse")) == "already_chosen" and mo.sees() == ["N"]
+  })
+}
+
+test "a notice outlasts a handover and a new setting, and its lapse leaves the young person be" {
+  with_match((cleo, mo, yara) => {
+    goal = write_six(mo, yara).g1
+    cleo.end_match()
+    cleo.give_notice()
+    due_at = time_at(cleo, "notice.due_at")
+    dev = Seat { ..copy cleo, person: scene.add_person("dev", "coordinator") }
+    expect cleo.handover_to(dev.person).send().status() == 204
+    scenarios.start(["NOTICE_SECONDS=3600"])
+    dev.give_notice()
+    expect time_at(dev, "notice.due_at") == due_at
+
+    wait(2s)
+    expect cleo.post("/lapse").status() == 404
+    dev.lapse()
+    expect mo.get("").int_at("notice.given_by") == cleo.person.id
+    expect mo.get("").int_at("notice.lapsed_by") == dev.person.id
+
+    expect yara.get("").json_at("notice") == "null"
+    expect yara.get("").json_at("has_mentor_chosen") == "true" and yara.sees() == all_six
+    next = scene.rematched(dev, yara)
+    _ = next.young.carry(yara, goal)
+    yara.keep([])
+    expect next.mentor.sees() == ["G1"] and stored() == ["G1"]
+  })
+}
+
+test "a lapse is saved whole or not at all, whatever fails" {
+  set_time_limit(2m)
+  with_match((cleo, mo, yara) => {
+    (hers, _) = (mo.note("hers"), mo.note("his"))
+    cleo.make_overdue()
+    yara.keep([hers])
+    reply = simulate(() => cleo.post("/lapse"))
+    saved = test_db.rows("select id from notebook where lapsed_at is not null").size == 1
+    expect saved or reply.end is not :status(204)
+    expect stored().join(" ") == if saved { "hers" } else { "hers his" }
   })
 }

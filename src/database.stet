@@ -323,5 +323,28 @@ pub Migrations is db.Schema {
           and new.notice_given_by = old.coordinator_id)
         """,
     ),
+    db_rules.on_update(
+      "lapse_follows_the_whole_notice",
+      "notebook",
+      """
+        (new.lapsed_by is not distinct from old.lapsed_by
+          and new.lapsed_at is not distinct from old.lapsed_at)
+        or (not old.has_mentor_chosen and new.has_mentor_chosen
+          and new.lapsed_by = old.coordinator_id
+          and new.lapsed_at between old.notice_due_at and clock_timestamp())
+        """,
+    ),
+    db_rules.on_update(
+      "side_is_removed_by_its_owner_or_lapses",
+      "entry",
+      """
+        exists (select 1 from notebook where notebook.id = old.notebook_id
+          and (new.is_kept_by_mentor = old.is_kept_by_mentor
+            or new.last_removed_by in (notebook.mentor_id, notebook.lapsed_by))
+          and (new.is_kept_by_young_person = old.is_kept_by_young_person
+            or new.last_removed_by = notebook.young_person_id))
+        """,
+    ),
+    db_rules.drop("side_is_only_removed_by_its_owner"),
   ]
 }

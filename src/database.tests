@@ -187,7 +187,7 @@ test "the database lets each person take their own side, and nobody else take it
     (owner, other, is_mentor) = each((mo, yara, true), (yara, mo, false))
     for by in [some(other), some(cleo), some(new_mentor), none] {
       expect refusal(take_side(is_mentor, by.map(seat => seat.person.id)))
-        .contains("side_is_only_removed_by_its_owner")
+        .contains("side_is_removed_by_its_owner_or_lapses")
     }
 
     execute(take_side(is_mentor, owner.person.id))
@@ -208,7 +208,7 @@ test "the database refuses a removal that goes on to take the other side" {
     _ = cleo.hold(none)  // so that the entry would still have a reason
     mo.remove(mo.note("met"))
     expect refusal("update entry set is_kept_by_young_person = false")
-      .contains("side_is_only_removed_by_its_owner")
+      .contains("side_is_removed_by_its_owner_or_lapses")
   })
 }
 
@@ -232,6 +232,44 @@ test "the database takes one notice, from the coordinator, while the mentor's ch
 
 fn notice_from(seat: Seat) -> sql.Statement {
   "update notebook set notice_given_by = {seat.person.id}, notice_due_at = now()"
+}
+
+test "the database takes one lapse, from the coordinator, once the notice has run out" {
+  with_match((cleo, mo, yara) => {
+    _ = mo.note("met")
+    cleo.end_match()
+    (rule, side_rule) = ("lapse_follows_the_whole_notice", "side_is_removed_by_its_owner_or_lapses")
+    expect refusal(lapse_by(cleo)).contains(rule)
+    cleo.give_notice()
+    expect refusal(lapse_by(cleo)).contains(rule)
+    expect refusal(lapse_by(cleo, postdated: scene.usual_notice)).contains(rule)
+
+    scenarios.move_clock(scene.usual_notice)
+    expect refusal(lapse_by(yara)).contains(rule)
+    expect refusal(take_side(true, cleo.person.id)).contains(side_rule)
+
+    execute(lapse_by(cleo))
+    expect refusal("update notebook set lapsed_by = null, lapsed_at = null").contains(rule)
+    expect refusal(take_side(false, cleo.person.id)).contains(side_rule)
+    expect refusal(take_side(true, yara.person.id)).contains(side_rule)
+    execute(take_side(true, cleo.person.id))
+    expect mo.sees() == [] and yara.sees() == ["met"]
+  })
+}
+
+test "the database refuses a lapse after the mentor's own choice" {
+  with_match((cleo, mo, _) => {
+    cleo.make_overdue()
+    mo.keep([])
+    expect refusal(lapse_by(cleo)).contains("lapse_follows_the_whole_notice")
+  })
+}
+
+fn lapse_by(seat: Seat, postdated: Duration = 0s) -> sql.Statement {
+  """
+    update notebook
+    set has_mentor_chosen = true, lapsed_by = {seat.person.id}, lapsed_at = now() + {postdated}
+    """
 }
 
 test "the database refuses a new entry that's by a third person, or that one of the two lacks" {

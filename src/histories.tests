@@ -3,7 +3,7 @@
 import json { Json }
 import keys
 import server/scenarios
-import ./model { Entry, Hold, Model, Preview, Shown, Who, Why }
+import ./model { Entry, Hold, Model, Notice, Preview, Shown, Who, Why }
 import ./scene { Person, Seat, Trio }
 
 with scenarios
@@ -28,6 +28,10 @@ type Action =
   | carry(source: Pairing, Pick, Pick)
   | end_and_carry_each(source: Pairing)
   | hand_over
+  | give_notice
+  | lapse
+  | wait_a_week
+  | end_and_lapse
 
 // The first two share a young person, and the first and the last share a mentor.
 type Pairing = mo_yara | nia_yara | mo_zed
@@ -133,6 +137,32 @@ fn Book.choose(edit self, who: Who, wishes: Wishes, is_careful: Bool) {
   if outcome == "204" { @model.choose(who, keep, threads) }
 }
 
+fn Book.closing_refusal(self) -> Text? {
+  if not @model.has_ended { return "match_active" }
+  if @model.have_chosen.has(:mentor) { "already_chosen" } else { none }
+}
+
+fn Book.give_notice(edit self) {
+  refusal = @closing_refusal()
+  expect scene.outcome(@trio.coordinator.post("/notice")) == (refusal else "204")
+  if refusal is not none or @model.notice is not none { return }
+  due_at = minute_of(Clock.now()) + scene.usual_notice
+  @model.notice = Notice { given_by: @trio.coordinator.person.id, due_at }
+}
+
+fn Book.lapse(edit self) {
+  outcome = scene.outcome(@trio.coordinator.post("/lapse"))
+  expect outcome == (@closing_refusal() else match @model.notice {
+    some(notice) => if Clock.now() < notice.due_at { "not_due" } else { "204" }
+    none => "no_notice"
+  })
+
+  if outcome != "204" { return }
+  (lapsed_by, lapsed_at) = (@trio.coordinator.person.id, minute_of(Clock.now()))
+  @model.notice = @model.notice.map(notice => Notice { ..notice, lapsed_by, lapsed_at })
+  @model.choose(:mentor, [], [])
+}
+
 fn Book.can_take(self, entry: Entry) -> Bool {
   entry.kind == "goal" and entry.keepers.has(:young_person) and not @model.entries.any(here => {
     here.original == some(entry.id) and here.keepers.has(:young_person)
@@ -170,9 +200,16 @@ fn read_view(seat: Seat) -> List<Shown> {
   }
 }
 
+fn read_notice(seat: Seat) -> Notice? {
+  notice = try json.decode_strict<Notice?>(seat.get("").json_at("notice"))
+  Notice { ..notice, due_at: minute_of(notice.due_at), lapsed_at: notice.lapsed_at.map(minute_of) }
+}
+
 fn Book.check(self) {
   for viewer in [some(Who.mentor), some(:young_person), none] {
     expect read_view(@seat(viewer)) == @model.sees(viewer)
+    expect read_notice(@seat(viewer))
+      == if viewer == some(:young_person) { none } else { @model.notice }
   }
 
   coordinator = @trio.coordinator
@@ -252,6 +289,15 @@ fn World.run(edit self, pairing: Pairing, action: Action) {
     }
     :end_and_carry_each(source) => @end_and_carry_each(Int(source), at)
     :hand_over => @hand_over(at)
+    :give_notice => @books[at].give_notice()
+    :lapse => @books[at].lapse()
+    :wait_a_week => scenarios.move_clock(24h * 7)
+    :end_and_lapse => {
+      @books[at].end(none)
+      @books[at].give_notice()
+      scenarios.move_clock(scene.usual_notice)
+      @books[at].lapse()
+    }
   }
 
   @books[at].model.forget_unclaimed()

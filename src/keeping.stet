@@ -5,7 +5,7 @@ import json { Json }
 import server/db { Tx }
 import server/http
 import server/verbs { Verbs }
-import ./access { Participant, Reader, ReadingParticipant, User }
+import ./access { Participant, Reader, ReadingParticipant, User, Writer }
 import ./cleanup
 import ./reading
 import ./retention { Choice, Outlines, Party }
@@ -18,18 +18,18 @@ pub fn add_routes(edit router: http.Router<User>) {
 
 // The replies to it are entries of their own, and stay.
 fn remove_entry(person: Participant, edit tx: Tx, entry_id: Int) {
-  claim before give_up(_, _, ids) { ids == [entry_id] }
+  claim before give_up(_, _, _, _, ids) { ids == [entry_id] }
   claim if succeeds { give_up returned _ }
   claim after give_up returned _ { cleanup.destroy_unclaimed called }
 
   thread_id = reading.thread_of_readable(edit tx, person.writer.reader, entry_id)
-  give_up(edit tx, person, [entry_id])
+  give_up(edit tx, person.writer, person.party, person.id, [entry_id])
   cleanup.destroy_unclaimed(edit tx, person.writer, thread_id)
 }
 
 fn choose(person: Participant, edit tx: Tx, choice: Choice) {
   // Nothing that they listed is given up, and nothing at all by an early or a second choice.
-  claim before give_up(_, _, ids) {
+  claim before give_up(_, _, _, _, ids) {
     every id in choice.keep { not ids.has(id) }
   }
 
@@ -39,7 +39,7 @@ fn choose(person: Participant, edit tx: Tx, choice: Choice) {
 
   // The threads that they listed stay too. All else that they have is given up, so no words stay
   // for someone who didn't choose them.
-  claim before give_up(_, _, ids) {
+  claim before give_up(_, _, _, _, ids) {
     any reading.load_outlines returned loaded {
       every entry in loaded {
         ids.has(entry.id) == (entry.is_kept_by(person.party) and not choice.names(entry))
@@ -53,7 +53,7 @@ fn choose(person: Participant, edit tx: Tx, choice: Choice) {
   person.notebook().check_ended()
   (_, given_up) = plan_choice(edit tx, person.writer.reader, person.party, choice)
 
-  give_up(edit tx, person, given_up.keys())
+  give_up(edit tx, person.writer, person.party, person.id, given_up.keys())
   locked = access.locked_notebook(person.writer)
   tx.execute(match person.party {
     :mentor => "update {locked} set has_mentor_chosen = true"
@@ -98,16 +98,17 @@ fn plan_choice(edit tx: Tx, reader: Reader, party: Party, choice: Choice) -> (Ou
   (entries, given_up)
 }
 
-// The database refuses this unless the side that it takes belongs to `last_removed_by`.
-fn give_up(edit tx: Tx, person: Participant, ids: [Int]) {
-  entries = access.writable_entries(person.writer)
-  tx.execute(match person.party {
+// Takes one person's side of these entries. The database refuses this unless `asked_by` is that
+// person, or the coordinator who made the mentor's choice lapse.
+pub fn give_up(edit tx: Tx, writer: Writer, party: Party, asked_by: Int, ids: [Int]) {
+  entries = access.writable_entries(writer)
+  tx.execute(match party {
     :mentor => """
-      update {entries} set is_kept_by_mentor = false, last_removed_by = {person.id}
+      update {entries} set is_kept_by_mentor = false, last_removed_by = {asked_by}
       where id = any({ids})
       """
     :young_person => """
-      update {entries} set is_kept_by_young_person = false, last_removed_by = {person.id}
+      update {entries} set is_kept_by_young_person = false, last_removed_by = {asked_by}
       where id = any({ids})
       """
   })

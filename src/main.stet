@@ -8,7 +8,7 @@ import system
 import server/config
 import server/db { Db, Tx }
 import server/http
-import ./access { Reader, Role, User }
+import ./access { Notebook, Reader, Role, User }
 import ./accounts
 import ./carrying
 import ./closing
@@ -97,21 +97,32 @@ claim never uses access.entries_in except [
 claim never uses access.earlier_match except [carrying.carry_goals]
 claim never uses access.reader_of except [access.open, access.lock, access.earlier_match]
 
-// Entries are only ever added, given up or destroyed, and a caller only gives up their own side.
+// Entries are only ever added, given up or destroyed.
 claim never uses access.writable_entries except [
   writing.add,
   keeping.give_up,
   cleanup.destroy_unclaimed,
 ]
 
-claim before keeping.give_up(_, person, _) inside http.run_route {
+// A side is only given up by its owner. The one exception is a mentor who hasn't chosen by the time
+// that their notice gave, and then it's by the notebook's coordinator.
+claim before keeping.give_up(_, writer, party, asked_by, _) inside http.run_route {
   any access.lock(_, caller, _) returned _ {
-    caller.id.account_id == person.id
-      and person.id == match person.party {
-        :mentor => person.writer.reader.notebook.mentor_id
-        :young_person => person.writer.reader.notebook.young_person_id
-      }
+    caller.id.account_id == asked_by and match party {
+      :mentor => asked_by == writer.reader.notebook.mentor_id
+        or (asked_by == writer.reader.notebook.coordinator_id
+          and is_overdue(writer.reader.notebook))
+      :young_person => asked_by == writer.reader.notebook.young_person_id
+    }
   }
+}
+
+spec fn is_overdue(notebook: Notebook) -> Bool {
+  notebook.ended_at is not none
+    and not notebook.has_mentor_chosen
+    and any closing.current_time returned now {
+      notebook.notice_due_at is some(due_at) and due_at <= now
+    }
 }
 
 // Only a notebook's coordinator reaches its holds, apart from the cleanup, which returns nothing.

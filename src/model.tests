@@ -18,12 +18,20 @@ pub data Entry {
 
 pub data Hold is Json { id: Int, entry_id: Int?, placed_by: Int, released_by: Int? = none }
 
+pub data Notice is Json {
+  given_by: Int,
+  due_at: Moment,
+  lapsed_by: Int? = none,
+  lapsed_at: Moment? = none,
+}
+
 // Destroyed entries stay in the model. What exists is worked out afresh from the claims each time.
 pub data Model {
   entries: List<Entry> = [],
   holds: List<Hold> = [],
   has_ended: Bool = false,
   have_chosen: Set<Who> = Set(),
+  notice: Notice? = none,
 }
 
 fn Model.top(self, id: Int) -> Int {

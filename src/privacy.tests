@@ -27,7 +27,7 @@ fn probe(seat: Seat, ids: [Int]) {
     )
   }
 
-  _ = (seat.try_keep([]), seat.get(""))
+  _ = (seat.try_keep([]), seat.get(""), seat.post("/notice"), seat.post("/lapse"))
 }
 
 test "a new mentor can't tell what else was in the last notebook" {
@@ -133,5 +133,29 @@ test "neither participant can tell what the other removed or chose" {
     outsider_now.remove(carried)
     for id in [goal, other_goal, note] { _ = outsider_now.try_carry(outsider, [id]) }
     probe(outsider_now, [question, answer])
+  })
+}
+
+test "a young person can't tell a lapse from the mentor's own choice" {
+  set_time_limit(5m)
+  two_worlds.run(with_server, worlds => {
+    Trio { coordinator: cleo, mentor: mo, young: yara } = scene.new_trio()
+    goal = yara.goal("swim")
+    answer = mo.reply(goal, "when?")
+    cleo.end_match()
+    _ = worlds.secretly_either(
+      owner: cleo.person.client,
+      outsiders: [yara.person.client],
+      () => {
+        cleo.make_overdue()
+        cleo.post("/lapse")
+      },
+      () => {
+        scenarios.move_clock(scene.usual_notice)
+        mo.try_keep([goal])
+      },
+    )
+
+    probe(yara, [goal, answer])
   })
 }

@@ -159,6 +159,43 @@ test "a notice is given before the mentor's choice, or is refused" {
   expect seen == ["204 204 given", "409 204 none"]
 }
 
+test "of a late choice and a lapse, just one counts" {
+  set_time_limit(2m)
+  seen = outcomes((cleo, mo, _, head_start) => {
+    note = mo.note("met")
+    cleo.make_overdue()
+    (choice, lapse) = overlap(head_start, () => mo.try_keep([note]), () => cleo.post("/lapse"))
+    "{scene.outcome(choice)} {scene.outcome(lapse)} [{mo.sees().join(" ")}]"
+  })
+
+  expect seen == ["204 already_chosen [met]", "already_chosen 204 []"]
+}
+
+test "a lapse and the young person's choice leave just what they keep, however they overlap" {
+  set_time_limit(2m)
+  seen = outcomes((cleo, mo, yara, head_start) => {
+    (goal, _) = (yara.goal("swim"), mo.note("met"))
+    cleo.make_overdue()
+    statuses = race(head_start, () => yara.try_keep([goal]), () => cleo.post("/lapse"))
+    "{statuses} [{cleo.sees().join(" ")}]"
+  })
+
+  expect seen == ["204 204 [swim]"]
+}
+
+test "a lapse comes before a handover, or is refused" {
+  set_time_limit(2m)
+  seen = outcomes((cleo, mo, _, head_start) => {
+    _ = mo.note("met")
+    cleo.make_overdue()
+    handover = cleo.handover_to(scene.add_person("dev", "coordinator"))
+    statuses = race(head_start, () => cleo.post("/lapse"), () => handover.send())
+    "{statuses} [{mo.sees().join(" ")}]"
+  })
+
+  expect seen == ["204 204 []", "404 204 [met]"]
+}
+
 // ## Replacing a token
 
 // The admin's token is a setting, and can't be replaced while the server runs.
@@ -203,6 +240,10 @@ fn write_to(route: Str, cleo: Seat, mo: Seat, yara: Seat) -> (Person, Call) {
     "POST …/notice" => {
       cleo.end_match()
       request(cleo, "POST", cleo.path("/notice"))
+    }
+    "POST …/lapse" => {
+      cleo.make_overdue()
+      request(cleo, "POST", cleo.path("/lapse"))
     }
     "POST …/holds" => request(cleo, "POST", cleo.path("/holds"), `{"reason":"a worry"}`)
     "POST …/holds/:hold_id/release" =>

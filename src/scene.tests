@@ -165,6 +165,17 @@ pub fn Seat.release(self, hold_id: Int) { expect @post("/holds/{hold_id}/release
 
 pub fn Seat.give_notice(self) { expect @post("/notice").status() == 204 }
 
+pub const usual_notice = 24h * 14
+
+// Ends the match, gives notice, and skips to when that has run out.
+pub fn Seat.make_overdue(self) {
+  @end_match()
+  @give_notice()
+  scenarios.move_clock(usual_notice)
+}
+
+pub fn Seat.lapse(self) { expect @post("/lapse").status() == 204 }
+
 // Matches the same young person with a new mentor.
 pub fn rematched(coordinator: Seat, young: Seat) -> Trio {
   matched(coordinator.person, add_person("new mentor", "mentor"), young.person)
