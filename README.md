@@ -63,6 +63,7 @@ Callers send a bearer token. Below, `…` is `/notebooks/:id`, which is 404 to a
 | `GET …/entries/:id/why` | its coordinator | `{state, kept_by, held_by, holds_replies}` |
 | `POST …/notice` | its coordinator | Gives the mentor of an ended match a time to choose by |
 | `POST …/lapse` | its coordinator | From that time on, makes the mentor's choice for them, keeping nothing |
+| `GET /closing` | coordinators | Lists their ended notebooks where someone hasn't chosen or a hold is in force |
 | `GET /healthz` | anyone | Whether the server is up |
 
 A list is `{items, next}`, and takes `?limit=` (up to 100) and `?after=` (the last page's `next`).
@@ -70,7 +71,11 @@ An error is `{error}`, with a `code` on a 409. A write that's retried with the s
 `idempotency-key` header is done once, apart from making a token.
 
 A notebook's `notice` is null or `{given_by, due_at, lapsed_by, lapsed_at}`, and is always null for
-the young person.
+the young person. Each item of `/closing` has:
+- `id`, `ended_at`, and its notice's `due_at` or null;
+- `waiting_for`, those of `mentor` and `young_person` who haven't chosen, and the `holds` in force;
+- `only_held`, how many entries have words that nobody keeps;
+- `lapse_would_destroy`, how many entries' words would go if the mentor lapsed now, due or not.
 
 ## How sure it is
 

@@ -97,6 +97,18 @@ pub Coordinator is verbs.Caller<User> {
 
 pub fn Coordinator.id(self) -> Int { @caller.id.account_id }
 
+// The same for a route that only reads, and so can't lock their token.
+pub check ReadingCoordinator { pub readonly caller: SignedIn<User> }
+
+pub ReadingCoordinator is verbs.Caller<User> {
+  checks = ["coordinator"]
+  may_write = false
+  fn admit(take by: SignedIn<User>, _: (), edit _tx: Tx) -> ReadingCoordinator {
+    if by.role != Int(Role.coordinator) { fail error.forbidden() }
+    ReadingCoordinator { caller: by }
+  }
+}
+
 // ## Notebooks
 
 // Each match has one notebook, and this row stands for both. It isn't Json, since the young person
@@ -159,6 +171,16 @@ pub fn own_notebooks(caller: SignedIn<User>) -> sql.Rows<Notebook> {
 
 pub fn overseen_notebooks(coordinator: Coordinator) -> sql.Writable<Notebook, sql.Everyone> {
   Notebook.rows().restrict_to("coordinator_id = {coordinator.id()}")
+}
+
+// Their ended matches in which someone hasn't chosen, or a hold is in force.
+pub fn closing_notebooks(coordinator: ReadingCoordinator) -> sql.Rows<Notebook> {
+  Notebook.rows().read_only().where("""
+    coordinator_id = {coordinator.caller.id.account_id} and ended_at is not null
+    and (not has_mentor_chosen or not has_young_person_chosen or exists (
+      select 1 from {Holds.rows()}
+      where hold.notebook_id = notebook.id and hold.released_at is null))
+    """)
 }
 
 // For a handover. The admin has no way to a notebook's entries.
@@ -272,13 +294,17 @@ pub fn earlier_match(edit tx: Tx, person: Participant, notebook_id: Int) -> Read
 // A Reader who is the notebook's coordinator.
 pub check Overseer { pub readonly reader: Reader }
 
+pub fn oversee(edit tx: Tx, caller: SignedIn<User>, notebook_id: Int) -> Overseer {
+  reader = open(edit tx, caller, notebook_id)
+  if reader.viewer != :coordinator { fail error.forbidden() }
+  Overseer { reader }
+}
+
 pub Overseer is verbs.Caller<User> {
   checks = ["in_notebook", "oversees"]
   may_write = false
   fn admit(take by: SignedIn<User>, path: InNotebook, edit tx: Tx) -> Overseer {
-    reader = open(edit tx, by, path.notebook_id)
-    if reader.viewer != :coordinator { fail error.forbidden() }
-    Overseer { reader }
+    oversee(edit tx, by, path.notebook_id)
   }
 }
 

@@ -72,6 +72,7 @@ fn set_up(name: Str) -> Customer {
     ],
     refused: [
       (scene.admin(), "/notebooks/:notebook_id/* except /notebooks/:notebook_id/coordinator"),
+      (young, "GET /closing"),
       (mentor.client, "POST /notebooks/:notebook_id/carried-goals"),
     ],
     leavers: [

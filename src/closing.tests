@@ -122,6 +122,7 @@ test "a lapse spares what the young person keeps, and what's held" {
     cleo.end_match()
     yara.keep([r2])
     hold = cleo.hold(n)
+    expect cleo.outstanding() == (`["mentor"]`, [hold], 0, 3)
 
     cleo.give_notice()
     wait(2s)
@@ -129,9 +130,10 @@ test "a lapse spares what the young person keeps, and what's held" {
     expect mo.sees() == [] and yara.sees() == ["-", "-", "R2"]
     expect cleo.sees() == ["-", "-", "R2", "N", "R3"]
     expect cleo.get("/entries/{g2}/why").status() == 404
+    expect cleo.outstanding() == ("[]", [hold], 2, 0)
 
     cleo.release(hold)
-    expect stored() == ["-", "-", "R2"]
+    expect stored() == ["-", "-", "R2"] and cleo.worklist().json_at("items") == "[]"
   })
 }
 
@@ -161,6 +163,8 @@ test "a notice outlasts a handover and a new setting, and its lapse leaves the y
     scenarios.start(["NOTICE_SECONDS=3600"])
     dev.give_notice()
     expect time_at(dev, "notice.due_at") == due_at
+    expect json.decode<Moment>(dev.worklist().json_at("items.0.due_at")) == due_at
+    expect dev.outstanding() == (`["mentor","young_person"]`, [], 0, 0)
 
     wait(2s)
     expect cleo.post("/lapse").status() == 404

@@ -339,3 +339,18 @@ test "notebooks from the first release go on working after an upgrade" {
     expect stored() == ["-", "old", "new", "new"]
   })
 }
+
+test "a match that ended under the first release can be closed out" {
+  ended: Sql = "update notebook set ended_at = now(), has_young_person_chosen = true where id = 2"
+  steps = Migrations.steps[..first_release_steps]
+  test_db.run(main.main, steps, inserts: [first_release_rows, ended], () => {
+    cleo = Seat { person: scene.sign_in("cleo", 2), notebook_id: 2 }
+    nia = Seat { person: scene.sign_in("nia", 4), notebook_id: 2 }
+    expect nia.try_preview([], threads: [2]).json_at("keeps") == "[2]"
+    expect cleo.outstanding() == (`["mentor"]`, [], 0, 0)
+    cleo.make_overdue()
+    cleo.lapse()
+    expect nia.sees() == [] and cleo.sees() == ["old"]
+    expect cleo.worklist().json_at("items") == "[]"
+  })
+}

@@ -3,7 +3,7 @@
 import json { Json }
 import keys
 import server/scenarios
-import ./model { Entry, Hold, Model, Notice, Preview, Shown, Who, Why }
+import ./model { Closing, Entry, Hold, Model, Notice, Preview, Shown, Who, Why }
 import ./scene { Person, Seat, Trio }
 
 with scenarios
@@ -311,6 +311,12 @@ fn World.check(self, books: [Book]) {
     for person in people.filter(each => members.all(seat => seat.person.id != each.id)) {
       expect person.client.get(book.trio.young.path("/entries")).status() == 404
     }
+  }
+
+  for person in @coordinators {
+    theirs = @books.filter(book => book.trio.coordinator.person.id == person.id)
+    expect json.decode<List<Closing>>(person.client.get("/closing").json_at("items"))
+      == theirs.filter_map(book => book.model.closing(book.trio.coordinator.notebook_id))
   }
 
   existing = @books.flat_map(book => book.model.sees(none)).sorted_by(entry => entry.id)

@@ -19,6 +19,7 @@ import ./notebooks
 import ./privacy
 import ./reading
 import ./why
+import ./worklist
 import ./writing
 import ./cleanup
 import ./retention
@@ -33,6 +34,7 @@ fn add_routes(edit router: http.Router<User>) {
   why.add_routes(edit router)
   carrying.add_routes(edit router)
   closing.add_routes(edit router)
+  worklist.add_routes(edit router)
   router.health("/healthz", () => true)
 }
 

@@ -160,3 +160,31 @@ pub fn Model.why(self, entry: Entry) -> Why {
     holds_replies: @shown_replies(entry, none),
   }
 }
+
+pub data Closing is Json {
+  id: Int,
+  waiting_for: List<Who>,
+  holds: List<Int>,
+  only_held: Int,
+  lapse_would_destroy: Int,
+}
+
+fn Model.count_words(self) -> Int { @entries.count(entry => not entry.is_destroyed) }
+
+// The notebook's item in the worklist, if it has one. This tries the lapse in a copy.
+pub fn Model.closing(self, id: Int) -> Closing? {
+  waiting_for = Who.all.filter(who => not @have_chosen.has(who))
+  holds = @holds.filter(hold => hold.released_by is none).map(hold => hold.id)
+  if not @has_ended or (waiting_for.is_empty() and holds.is_empty()) { return none }
+
+  var lapsed = copy self
+  if waiting_for.has(:mentor) { lapsed.choose(:mentor, [], []) }
+  lapsed.forget_unclaimed()
+  Closing {
+    id,
+    waiting_for,
+    holds,
+    only_held: @entries.count(entry => entry.keepers.is_empty() and not entry.is_destroyed),
+    lapse_would_destroy: @count_words() - lapsed.count_words(),
+  }
+}

@@ -176,6 +176,19 @@ pub fn Seat.make_overdue(self) {
 
 pub fn Seat.lapse(self) { expect @post("/lapse").status() == 204 }
 
+pub fn Seat.worklist(self) -> Reply { @person.client.get("/closing") }
+
+// The `waiting_for`, `holds`, `only_held` and `lapse_would_destroy` of the worklist's first item.
+pub fn Seat.outstanding(self) -> (Text, List<Int>, Int, Int) {
+  page = @worklist()
+  (
+    page.json_at("items.0.waiting_for"),
+    json.decode<List<Int>>(page.json_at("items.0.holds")),
+    page.int_at("items.0.only_held"),
+    page.int_at("items.0.lapse_would_destroy"),
+  )
+}
+
 // Matches the same young person with a new mentor.
 pub fn rematched(coordinator: Seat, young: Seat) -> Trio {
   matched(coordinator.person, add_person("new mentor", "mentor"), young.person)
