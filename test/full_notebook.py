@@ -5,6 +5,7 @@ import json
 import os
 import secrets
 import subprocess
+import sys
 import time
 
 QUOTA = 5_000
@@ -85,9 +86,24 @@ def run():
 
     # Under a hold, all is given up but the last reply.
     hold = call(cleo, "POST", f"{first}/holds", {"reason": LONGEST}, 201)["id"]
-    call(mo, "POST", f"{first}/choice", {"keep": goals + chain + [0]}, 409)
-    call(mo, "POST", f"{first}/choice", {"keep": []}, 204)
+    call(mo, "POST", f"{first}/choice", {"keep": goals + chain + [0], "keep_threads": goals}, 409)
+    preview = f"{first}/choice/preview"
+    assert call(mo, "POST", preview, {"keep": [], "keep_threads": goals})["keeps"] == goals + chain[1:]
+    assert call(yara, "POST", preview, {"keep": [chain[-1]]}) == {
+        "keeps": [chain[-1]],
+        "gives_up": goals + chain[1:-1],
+        "goals_given_up": goals,
+        "placeholders": chain[:-1],
+    }
+    if "--lapse" in sys.argv:
+        call(cleo, "POST", f"{first}/notice", status=204)
+        time.sleep(1)
+        call(cleo, "POST", f"{first}/lapse", status=204)
+    else:
+        call(mo, "POST", f"{first}/choice", {"keep": []}, 204)
+    assert read_all(mo, first) == []
     call(yara, "POST", f"{first}/choice", {"keep": [chain[-1]]}, 204)
+    assert [item["only_held"] for item in call(cleo, "GET", "/closing")["items"]] == [2 * QUOTA - 1]
     assert call(cleo, "GET", f"{first}/entries/{goals[0]}/why")["held_by"] == [hold]
 
     # The release leaves a chain of placeholders, which one removal then takes away.
@@ -99,13 +115,12 @@ def run():
     assert [entry["text"] for entry in read_all(nia, second)] == [LONGEST] * 100
 
 
-empty = {**os.environ, "ADMIN_TOKEN": ADMIN, "NOTICE_SECONDS": ""}
+env = {**os.environ, "ADMIN_TOKEN": ADMIN, "NOTICE_SECONDS": "1"}
+empty = {**env, "NOTICE_SECONDS": ""}
 refused = subprocess.run([os.environ["PROGRAM"]], env=empty, capture_output=True, timeout=30)
 assert refused.returncode == 2 and b"NOTICE_SECONDS" in refused.stderr
 
-server = subprocess.Popen(
-    [os.environ["PROGRAM"]], env={**os.environ, "ADMIN_TOKEN": ADMIN}, stderr=open("server.log", "w")
-)
+server = subprocess.Popen([os.environ["PROGRAM"]], env=env, stderr=open("server.log", "w"))
 try:
     wait_for_server()
     run()
