@@ -42,6 +42,18 @@ fn give_notice(overseer: WritingOverseer, edit tx: Tx) {
 
 // Makes the mentor's choice for them, keeping nothing.
 fn lapse(overseer: WritingOverseer, edit tx: Tx) {
+  // It takes all of the mentor's side, and none of the young person's. main.stet says when it may.
+  claim before keeping.give_up(_, _, party, _, given_up) {
+    party == :mentor and any reading.load_outlines returned loaded {
+      every entry in loaded {
+        if entry.is_kept_by_mentor { given_up.has(entry.id) }
+      }
+    }
+  }
+
+  claim if succeeds { keeping.give_up returned _ }
+  claim after keeping.give_up returned _ { cleanup.destroy_unclaimed(thread_id: none) called }
+
   writer = overseer.writer
   check_waits_for_mentor(writer.reader.notebook)
   due_at = writer.reader.notebook.notice_due_at

@@ -71,17 +71,34 @@ data Preview is Json {
 }
 
 fn preview(person: ReadingParticipant, edit tx: Tx, choice: Choice) -> Preview {
+  // It lists what `choose` is proved to give up, and keeps the rest of what they have.
+  claim if succeeds {
+    any reading.load_outlines returned loaded {
+      every entry in loaded {
+        result.gives_up.has(entry.id)
+            == (entry.is_kept_by(person.party) and not choice.names(entry))
+          and result.keeps.has(entry.id) == (entry.is_kept_by(person.party) and choice.names(entry))
+      }
+    }
+  }
+
   (entries, given_up) = plan_choice(edit tx, person.reader, person.party, choice)
   view = retention.view_without(entries, person.party, given_up)
   own = access.readable_entries(person.reader)
   goals = tx.all<Int>("select id from {own} where kind = 'goal' order by id")
 
   Preview {
-    keeps: view.whole.keys().sorted(),
-    gives_up: given_up.keys().sorted(),
+    keeps: ascending(view.whole),
+    gives_up: ascending(given_up),
     goals_given_up: goals.filter(id => given_up.has(id)),
-    placeholders: view.shown.difference(view.whole).keys().sorted(),
+    placeholders: ascending(view.shown.difference(view.whole)),
   }
+}
+
+fn ascending(ids: Set<Int>) -> List<Int> {
+  claim every id: Int { result.has(id) == ids.has(id) }
+
+  ids.keys().sorted()
 }
 
 // Returns the notebook's entries, and the ids of those that the choice gives up. A choice and its

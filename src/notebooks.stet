@@ -55,6 +55,8 @@ data Shown {
 Shown is Json { writes_null = true }
 
 fn shown_to(viewer: Viewer, notebook: Notebook) -> Shown {
+  claim if viewer == :participant(:young_person) { result.notice is none }
+
   Shown {
     id: notebook.id,
     mentor_id: notebook.mentor_id,

@@ -90,6 +90,9 @@ pub fn view(entries: Outlines, viewer: Viewer) -> View {
 
 fn ids_where(entries: Outlines, test: pure fn(Outline) -> Bool) -> Set<Int> {
   claim every entry in entries { result.has(entry.id) == test(entry) }
+  claim every id in result {
+    any entry in entries { entry.id == id }
+  }
 
   Set.of(entries.filter(test).map(entry => entry.id))
 }
@@ -122,20 +125,34 @@ pub fn left_out(entries: Outlines, party: Party, choice: Choice) -> Set<Int>? {
   }
 
   (ids, threads) = (Set.of(choice.keep), Set.of(choice.keep_threads))
-
-  // A goal or a note is in their view, whole or as a placeholder, just if they keep some of its
-  // thread.
-  own_ids = ids_where(entries, entry => entry.is_kept_by(party))
-  own_threads =
-    Set.of(entries.filter(entry => entry.is_kept_by(party)).map(entry => entry.thread_id))
-  if not own_ids.has_all(ids) or not own_threads.has_all(threads) { return none }
+  own = ids_where(entries, entry => entry.is_kept_by(party))
+  if not own.has_all(ids) or not threads_of(entries, party).has_all(threads) { return none }
 
   ids_where(entries, entry => entry.is_kept_by(party) and not threads.has(entry.thread_id))
     .difference(ids)
 }
 
+// A goal or a note is in someone's view, whole or as a placeholder, just if they keep some of its
+// thread.
+fn threads_of(entries: [Outline], party: Party) -> Set<Int> {
+  claim every id: Int {
+    result.has(id) == any entry in entries { entry.thread_id == id and entry.is_kept_by(party) }
+  }
+
+  Set.of(entries.filter(entry => entry.is_kept_by(party)).map(entry => entry.thread_id))
+}
+
 // What someone would see once they'd given up those entries.
 pub fn view_without(entries: Outlines, party: Party, given_up: Set<Int>) -> View {
+  claim every entry in entries {
+    result.whole.has(entry.id) == (entry.is_kept_by(party) and not given_up.has(entry.id))
+  }
+
+  claim every entry in entries {
+    result.shown.has(entry.id)
+      == (result.whole.has(entry.id) or has_reply_among(entry, entries, result.shown))
+  }
+
   whole = ids_where(entries, entry => entry.is_kept_by(party) and not given_up.has(entry.id))
   View { shown: with_ancestors(entries, whole), whole }
 }
