@@ -17,7 +17,8 @@
 7. A coordinator who asks why an entry still exists is told every reason, and only true ones.
 8. Nobody else can take away my side of an entry, unless I'm a mentor who was given the whole notice
    and still hadn't chosen, and then only our coordinator can.
-9. A lapse never takes anything that the young person keeps, or destroys anything that a hold covers.
+9. A lapse never takes anything that the young person keeps, or destroys anything that a hold
+   covers.
 10. If nothing changes in between, my choice does exactly what its preview said. Neither reply tells
     me of a hold, or of what the other person keeps.
 
@@ -25,8 +26,10 @@
 
 - A coordinator acts only on the notebooks that they oversee. They can read all that still exists
   there, even after the match.
-- Both people keep a new entry, whoever wrote it. Nobody can edit one, and a removal can't be undone.
-- Removing an entry doesn't remove the replies to it. Nobody can reply to an entry that they've removed.
+- Both people keep a new entry, whoever wrote it. Nobody can edit one, and a removal can't be
+  undone.
+- Removing an entry doesn't remove the replies to it. Nobody can reply to an entry that they've
+  removed.
 - A placeholder has only its id and its parent's. Neither person is told what the other has removed.
 - Two people have one active match at a time, but each may have other matches.
 - A match that has ended can't be reopened or written in.
@@ -43,7 +46,8 @@
   nothing. Nothing lapses by itself, and until the lapse the mentor may still choose, even late.
 - A notice's record stays after a choice or a lapse. The young person is never shown it, so a lapse
   looks to them like any choice.
-- The worklist has a coordinator's ended notebooks where someone hasn't chosen or a hold is in force.
+- The worklist has a coordinator's ended notebooks where someone hasn't chosen or a hold is in
+  force.
 - A thread is a goal or a note with all the replies under it. A hold also covers entries written
   after it, and can't bring back what was already destroyed.
 - A hold lasts until it's released. Its record and reason stay for good, even if the reason quotes
@@ -53,7 +57,8 @@
 - A goal can be carried only from an ended match to an active one, and only while the young person
   keeps it. So one that they leave out of their choice can't be carried later.
 - A goal may be carried whoever wrote it, without its author or replies. That holds even if the
-  mentor no longer has it, so if the same two are matched again, the mentor can be shown those words anew.
+  mentor no longer has it, so if the same two are matched again, the mentor can be shown those words
+  anew.
 - A carried goal is a new entry, written by the young person. It and its original are kept, held
   and destroyed separately. It can be carried to the same notebook again only after they remove it.
 - Entries' ids count up from a range that their notebook reserved, so they say nothing of how much

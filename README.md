@@ -70,6 +70,15 @@ A list is `{items, next}`, and takes `?limit=` (up to 100) and `?after=` (the la
 An error is `{error}`, with a `code` on a 409. A write that's retried with the same
 `idempotency-key` header is done once, apart from making a token.
 
+When closing out a match, the first of these codes that applies is given:
+
+| Request | Codes |
+|-|-|
+| Choice | `match_active`, `already_chosen`, `not_yours` |
+| Preview | `already_chosen`, `not_yours` |
+| Notice | `match_active`, `already_chosen` (the mentor has) |
+| Lapse | `match_active`, `already_chosen`, `no_notice`, `not_due` |
+
 A notebook's `notice` is null or `{given_by, due_at, lapsed_by, lapsed_at}`, and is always null for
 the young person. Each item of `/closing` has:
 - `id`, `ended_at`, and its notice's `due_at` or null;
@@ -82,9 +91,11 @@ the young person. Each item of `/closing` has:
 **Proved of every route** (the end of src/main.stet):
 - A request only asks for the entries of a notebook that its caller is in, so a new mentor's never
   asks for the last mentor's.
-- Entries are only added, given up or destroyed, and a side is only given up for the person who
-  signed in. Nothing is added to a match that has ended.
-- Only a notebook's coordinator asks for its holds, apart from the cleanup.
+- Entries are only added, given up or destroyed. Nothing is added to a match that has ended.
+- A side is only given up for the person who signed in, or by the notebook's coordinator for a mentor
+  who hasn't chosen, once the match has ended and the notice's stored time has come.
+- Only a notebook's coordinator asks for its holds, apart from the cleanup. The statement that picks
+  the worklist's notebooks also looks for holds, and is only tested.
 
 **Proved of each decision,** given the rows that were loaded:
 - A cleanup never picks an entry that either person keeps or that a hold covers, and picks all other
@@ -92,8 +103,12 @@ the young person. Each item of `/closing` has:
   that were loaded for it, and a plan made from whole threads harms nothing in the rest.
 - A person's view has in full just the entries that they keep, and placeholders just above those.
 - A removal gives up just the entry that it names. A choice gives up all that the person has and
-  didn't list, none that it lists, and nothing if it's early or a second one. Either is followed by
+  didn't list, singly or by its thread, none that it lists, and nothing if it's early or a second
+  one. A lapse gives up all of the mentor's side, and none of the young person's. Each is followed by
   a cleanup. That a removal cleans up the right thread is left to the database's check, below.
+- A preview's `keeps` and `gives_up` divide the person's entries just as that choice does. The view
+  that it works out is the one that they'd then have, whatever is held or the other keeps. Its lists
+  of goals and placeholders are only tested.
 - The check of a choice's list refuses it only if it names something that the person doesn't have.
 - Neither that refusal nor their view depends on a hold, or on what the other person has removed.
 - Carrying adds only the words of goals that the young person named. A copy is drafted for each, and
@@ -107,7 +122,10 @@ trust sign-in, and don't cover the building of a reply.
 
 **Checked by the database at every commit** (src/database.stet):
 - A kept or held entry is never erased or deleted, and no entry is left without a reason.
-- A side is only removed in its owner's name, and never comes back.
+- A side is only removed in its owner's name, or the mentor's in that of whoever made their choice
+  lapse. It never comes back.
+- A notice is given once, by the coordinator, after the match and before the mentor's choice. A lapse
+  is the coordinator's too, once the notice is due and if the mentor still hasn't chosen. Both are final.
 - An entry is written by one of the two, for both, in an active match. It's never rewritten, moved
   or relabeled.
 - A carried goal has the words of a goal that the same young person keeps in an ended match.
@@ -116,16 +134,19 @@ trust sign-in, and don't cover the building of a reply.
 
 **Only tested:**
 - The SQL and the replies, including each keeper's `because`. Generated histories of three notebooks,
-  with carrying and handovers, are compared with a plain model (src/histories.tests).
+  with carrying, handovers, previews and lapses, are compared with a plain model (src/histories.tests).
+- The worklist and its counts, against that model too, and that a notice lasts NOTICE_SECONDS.
 - That no whole reply tells a new mentor of the earlier notebook, or a participant of a hold or of
-  what the other removed (src/privacy.tests).
+  what the other removed, or a young person of a notice or a lapse (src/privacy.tests).
 - Sign-in, and each route's answer to each kind of caller (src/access.tests).
 - The locks, and that a replaced token saves nothing more (src/races.tests). Retries and crashes.
 - Size: test/full_notebook.py runs a notebook of 10,000 entries of 10,000 characters, whose slowest
   request takes about 1 s. With words that don't compress, that was 5 s when measured by hand.
+  test/full_lapse.sh ends the same notebook with a lapse. By hand, a worklist of 100 notebooks of
+  10,000 short entries took 0.3 s.
 
 **Not hidden:** the time that a reply takes can tell a participant whether what they removed still
-exists, and so hint at a hold or at what the other keeps (question 6 in NOTES.md).
+exists, and so hint at a hold or at what the other keeps.
 
 "Destroyed" means gone from the tables. Postgres's own files and your backups keep old rows until
 they're reused or expire, and a write that had an idempotency key leaves a hash of its request for
