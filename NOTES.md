@@ -2,8 +2,9 @@
 
 ## Open questions
 
-1. **How does a mentor learn of a notice?** Only by looking at their notebooks, since the service
-   sends no messages. The time runs whether or not they look, so the coordinator should tell them.
+1. **Is null the right quote for a reply to a placeholder?** Quotes were asked for on every reply,
+   but quoting an entry that the reader has removed, or that was destroyed, would break rules 3 and
+   4. So there the quote is null, and an app can tell why from the reply's `parent_id`.
 
 ## Rules that must always hold
 
@@ -21,6 +22,9 @@
    covers.
 10. If nothing changes in between, my choice does exactly what its preview said. Neither reply tells
     me of a hold, or of what the other person keeps.
+11. A quote is word for word the opening of the entry that its reply answers, and never of any other
+    entry.
+12. A reply's quote is the same however I page through the notebook.
 
 ## Other rules
 
@@ -31,6 +35,10 @@
 - Removing an entry doesn't remove the replies to it. Nobody can reply to an entry that they've
   removed.
 - A placeholder has only its id and its parent's. Neither person is told what the other has removed.
+- A reply quotes the first 80 characters of the entry that it directly answers, untidied, and then
+  one "…" if there are more. Characters are code points, as for the limit of 10,000.
+- A reply has a quote only for someone who can still read the entry that it answers. So each of the
+  two loses it by giving up that entry, and the coordinator when its words are destroyed.
 - Two people have one active match at a time, but each may have other matches.
 - A match that has ended can't be reopened or written in.
 - Each person chooses once, after the match, and may still remove single entries later. Keeping an
@@ -42,6 +50,8 @@
 - Until someone chooses, they keep all that they haven't removed. A young person has no deadline.
 - After the match, the coordinator may give a mentor who hasn't chosen a notice. Its time is never
   moved, whether by a second notice, a handover or a changed setting.
+- The service sends no messages, so it's the coordinator's job to tell the mentor of a notice. The
+  time runs whether or not the mentor knows.
 - From that time on, the notebook's current coordinator may make the mentor's choice, keeping
   nothing. Nothing lapses by itself, and until the lapse the mentor may still choose, even late.
 - A notice's record stays after a choice or a lapse. The young person is never shown it, so a lapse
