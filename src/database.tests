@@ -354,3 +354,27 @@ test "a match that ended under the first release can be closed out" {
     expect cleo.worklist().json_at("items") == "[]"
   })
 }
+
+// The last release without quotes had this many steps.
+const steps_before_quotes = 35
+
+const rows_before_quotes: Sql = """
+  insert into account (name, role)
+    values ('cleo', 'coordinator'), ('mo', 'mentor'), ('yara', 'young_person');
+  insert into notebook
+      (coordinator_id, mentor_id, young_person_id, written_by_mentor, written_by_young_person)
+    values (2, 3, 4, 1, 3);
+  insert into entry (id, notebook_id, parent_id, top_id, kind, author_id, text) values
+    (1, 1, null, null, 'goal', 4, 'Learn to swim'), (2, 1, 1, 1, 'reply', 3, 'By June?'),
+    (3, 1, 2, 1, 'reply', 4, 'By May'), (4, 1, 1, 1, 'reply', 4, 'I''ve found a pool')
+  """
+
+test "replies that were written before there were quotes have them after an upgrade" {
+  steps = Migrations.steps[..steps_before_quotes]
+  test_db.run(main.main, steps, inserts: [rows_before_quotes], () => {
+    for (name, id) in [("cleo", 2), ("mo", 3), ("yara", 4)] {
+      seat = Seat { person: scene.sign_in(name, id), notebook_id: 1 }
+      expect seat.quotes() == [none, "Learn to swim", "By June?", "Learn to swim"]
+    }
+  })
+}

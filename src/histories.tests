@@ -60,7 +60,9 @@ fn Book.new_entry(self, id: Int, who: Who, kind: Str, text: Str) -> Entry {
 }
 
 fn Book.write(edit self, who: Who, kind: Str, parent: Entry?) {
-  text = "entry {@model.entries.size} of {@trio.young.notebook_id}"
+  // Texts are by turns just over, at and just under the length of a quote.
+  name = "entry {@model.entries.size} of {@trio.young.notebook_id}"
+  text = name + "😀".repeat(81 - @model.entries.size % 3 - name.size)
   reply = match parent {
     some(entry) => @seat(who).try_reply(entry.id, text)
     none => @seat(who).try_write(kind, text)

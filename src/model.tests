@@ -94,6 +94,20 @@ pub data Shown is Json {
   text: Text? = none,
   written_at: Moment? = none,
   is_carried: Bool? = none,
+  quote: Text? = none,
+}
+
+fn Model.quote(self, reply: Entry, viewer: Who?) -> Text? {
+  answered = try @entries.first_where(entry => some(entry.id) == reply.parent)
+  if not answered.is_readable_by(viewer) { return none }
+
+  var quote = ""
+  for at, char in answered.text.char_list() {
+    if at == 80 { return quote + "\u{2026}" }
+    quote.push_char(char)
+  }
+
+  quote
 }
 
 pub fn Model.sees(self, viewer: Who?) -> List<Shown> {
@@ -111,6 +125,7 @@ pub fn Model.sees(self, viewer: Who?) -> List<Shown> {
       text: entry.text,
       written_at: entry.written_at,
       is_carried: entry.original is not none,
+      quote: @quote(entry, viewer),
     }
   })
 }

@@ -17,7 +17,7 @@ pub type Kind = goal | note | reply
 pub Kind is Json
 pub Kind is Row
 
-data Whole is Row {
+data Whole {
   id: Int,
   parent_id: Int?,
   kind: Kind,
@@ -25,8 +25,10 @@ data Whole is Row {
   text: Text,
   written_at: Moment,
   is_carried: Bool,
+  quote: Text? = none,
 }
 
+Whole is Row { skip quote }
 Whole is Json { writes_null = true }
 
 data Placeholder { id: Int, parent_id: Int? }
@@ -60,7 +62,7 @@ fn list_entries(reader: Reader, edit tx: Tx, paging: owned.Wanted<100>) -> Page<
     where id = any({whole_ids})
       and kind is not null and author_id is not null and text is not null and written_at is not null
     """)
-  wholes = Map.of(found, whole => (whole.id, whole))
+  wholes = Map.of(with_quotes(edit tx, reader, found), whole => (whole.id, whole))
 
   items: List<Shown> = page.items.map(entry => match wholes.get(entry.id) {
     some(whole) => :whole(whole)
@@ -68,4 +70,34 @@ fn list_entries(reader: Reader, edit tx: Tx, paging: owned.Wanted<100>) -> Page<
   })
 
   Page { items, next: page.next }
+}
+
+// ## Quotes
+
+const quote_length = 80
+
+// The start of an entry's text, with one character more than a quote, to show whether it goes on.
+data Opening is Row { id: Int, text: Text }
+
+// Quotes are never stored, and come only from entries that this person can read now. So one can't
+// show them what they've removed, or outlast words that were destroyed.
+fn with_quotes(edit tx: Tx, reader: Reader, take entries: List<Whole>) -> List<Whole> {
+  openings = load_openings(edit tx, reader, entries.filter_map(entry => entry.parent_id))
+  for edit entry in entries {
+    parent = openings.first_where(opening => entry.parent_id == some(opening.id))
+    entry.quote = parent.map(opening => quote_of(opening.text))
+  }
+
+  entries
+}
+
+fn load_openings(edit tx: Tx, reader: Reader, ids: [Int]) -> List<Opening> {
+  tx.all<Opening>("""
+    select id, left(text, {quote_length + 1}::int) as text from {access.readable_entries(reader)}
+    where id = any({ids}) and text is not null
+    """)
+}
+
+fn quote_of(text: Str) -> Text {
+  if text.char_count() <= quote_length { text } else { "{text.first_chars(quote_length)}…" }
 }

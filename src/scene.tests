@@ -114,6 +114,15 @@ pub fn Seat.sees(self) -> List<Text> {
   })
 }
 
+// The quote of each whole entry on the first page.
+pub fn Seat.quotes(self) -> List<Text?> {
+  page = @get("/entries")
+  List
+    .filled_by(page.int_at("items.size"), at => at)
+    .filter(at => page.text_at("items.{at}.state") == "whole")
+    .map(at => json.decode<Text?>(page.json_at("items.{at}.quote")))
+}
+
 // Writes straight to the scene's database, as another program or a faulty route might.
 pub fn execute(statement: sql.Statement) {
   with db.Pool = db.new_pool(), db.Db = test_db.of_scene() {
