@@ -112,6 +112,19 @@ test "a reply keeps its place through the last removal, or is refused" {
   expect seen == ["201 204 [- hi]", "404 204 []"]
 }
 
+test "a page has an entry and its quote, or neither, however its last removal overlaps" {
+  set_time_limit(2m)
+  seen = outcomes((cleo, mo, yara, head_start) => {
+    note = mo.note("met")
+    _ = yara.reply(note, "hi")
+    yara.remove(note)
+    (page, _) = overlap(head_start, () => cleo.get("/entries"), () => mo.remove(note))
+    "{page.text_at("items.0.state")} {page.json_at("items.1.quote")}"
+  })
+
+  expect seen == ["placeholder null", `whole "met"`]
+}
+
 test "of one person's two choices, just one counts" {
   set_time_limit(2m)
   seen = outcomes((cleo, mo, yara, head_start) => {
