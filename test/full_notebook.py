@@ -10,6 +10,7 @@ import time
 
 QUOTA = 5_000
 LONGEST = "\U0001f600" * 10_000
+QUOTE = "\U0001f600" * 80 + "\u2026"
 ADMIN = secrets.token_hex(16)
 
 connection = http.client.HTTPConnection("127.0.0.1", int(os.environ["PORT"]), timeout=60)
@@ -78,6 +79,12 @@ def run():
         chain.append(reply["id"])
     assert call(mo, "POST", f"{first}/entries", goal, 409)["code"] == "over_quota"
 
+    # The second page is the largest there can be, with 100 replies that each quote another entry.
+    page = call(cleo, "GET", f"{first}/entries?limit=100")
+    assert [entry["quote"] for entry in page["items"]] == [None] * 100
+    page = call(cleo, "GET", f"{first}/entries?limit=100&after={page['next']}")
+    assert [(entry["text"], entry["quote"]) for entry in page["items"]] == [(LONGEST, QUOTE)] * 100
+
     call(mo, "POST", f"{first}/end", status=204)
     second_id, nia = start_match()
     second = f"/notebooks/{second_id}"
@@ -108,8 +115,9 @@ def run():
 
     # The release leaves a chain of placeholders, which one removal then takes away.
     call(cleo, "POST", f"{first}/holds/{hold}/release", status=204)
-    states = [entry["state"] for entry in read_all(yara, first)]
-    assert states == ["placeholder"] * (len(chain) - 1) + ["whole"]
+    left = read_all(yara, first)
+    assert [entry["state"] for entry in left] == ["placeholder"] * (len(chain) - 1) + ["whole"]
+    assert left[-1]["quote"] is None
     call(yara, "DELETE", f"{first}/entries/{chain[-1]}", status=204)
     assert read_all(cleo, first) == []
     assert [entry["text"] for entry in read_all(nia, second)] == [LONGEST] * 100
