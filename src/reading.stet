@@ -82,6 +82,16 @@ data Opening is Row { id: Int, text: Text }
 // Quotes are never stored, and come only from entries that this person can read now. So one can't
 // show them what they've removed, or outlast words that were destroyed.
 fn with_quotes(edit tx: Tx, reader: Reader, take entries: List<Whole>) -> List<Whole> {
+  // An entry is given the quote of its own parent if this reader's openings have that, and
+  // otherwise none. Nothing else in it changes.
+  claim if succeeds {
+    result.size == entries.size and any load_openings(_, asker, _) returned openings {
+      asker == reader and every at, entry in result {
+        entry == Whole { ..entries[at], quote: entry.quote } and is_quoted_from(entry, openings)
+      }
+    }
+  }
+
   openings = load_openings(edit tx, reader, entries.filter_map(entry => entry.parent_id))
   for edit entry in entries {
     parent = openings.first_where(opening => entry.parent_id == some(opening.id))
@@ -89,6 +99,22 @@ fn with_quotes(edit tx: Tx, reader: Reader, take entries: List<Whole>) -> List<W
   }
 
   entries
+}
+
+spec fn is_quoted_from(entry: Whole, openings: [Opening]) -> Bool {
+  match entry.quote {
+    some(quote) => any parent in openings {
+      entry.parent_id == some(parent.id) and is_quote(quote, parent.text)
+    }
+    none => every other in openings { entry.parent_id != some(other.id) }
+  }
+}
+
+spec fn is_quote(quote: Str, text: Str) -> Bool {
+  if text.char_count() <= 80 { return quote == text }
+  quote.strip_suffix("\u{2026}") is some(start)
+    and text.starts_with(start)
+    and start.char_count() == 80
 }
 
 fn load_openings(edit tx: Tx, reader: Reader, ids: [Int]) -> List<Opening> {
@@ -99,5 +125,7 @@ fn load_openings(edit tx: Tx, reader: Reader, ids: [Int]) -> List<Opening> {
 }
 
 fn quote_of(text: Str) -> Text {
+  claim is_quote(result, text)
+
   if text.char_count() <= quote_length { text } else { "{text.first_chars(quote_length)}…" }
 }
