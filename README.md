@@ -30,7 +30,7 @@ api "$cleo" POST /notebooks '{"mentor_id": 3, "young_person_id": 4}'
 api "$yara" POST /notebooks/1/entries '{"kind": "goal", "text": "Learn to swim"}'
 api "$mo" POST /notebooks/1/entries/1/replies '{"text": "By June?"}'
 api "$yara" DELETE /notebooks/1/entries/1
-api "$yara" GET /notebooks/1/entries        # a placeholder, and Mo's reply
+api "$yara" GET /notebooks/1/entries        # a placeholder, and Mo's reply with no quote
 api "$cleo" GET /notebooks/1/entries/1/why  # the mentor still keeps it
 ```
 
@@ -70,6 +70,10 @@ A list is `{items, next}`, and takes `?limit=` (up to 100) and `?after=` (the la
 An error is `{error}`, with a `code` on a 409. A write that's retried with the same
 `idempotency-key` header is done once, apart from making a token.
 
+Each whole entry has a `quote`. For a reply, that's the first 80 characters of the entry that it
+answers, and then "…" if there are more. It's null for a goal or a note, and for a reply to an entry
+that the reader is shown only as a placeholder.
+
 When closing out a match, the first of these codes that applies is given:
 
 | Request | Codes |
@@ -102,6 +106,8 @@ the young person. Each item of `/closing` has:
   words. It leaves a placeholder exactly where a reply stays. It's given all the threads and holds
   that were loaded for it, and a plan made from whole threads harms nothing in the rest.
 - A person's view has in full just the entries that they keep, and placeholders just above those.
+- A reply's quote is made from the words that were loaded for its own parent: all of them, or the
+  first 80 characters and "…". It's null just if none were loaded, as for a goal or a note.
 - A removal gives up just the entry that it names. A choice gives up all that the person has and
   didn't list, singly or by its thread, none that it lists, and nothing if it's early or a second
   one. A lapse gives up all of the mentor's side, and none of the young person's. Each is followed by
@@ -135,6 +141,8 @@ trust sign-in, and don't cover the building of a reply.
 **Only tested:**
 - The SQL and the replies, including each keeper's `because`. Generated histories of three notebooks,
   with carrying, handovers, previews and lapses, are compared with a plain model (src/histories.tests).
+- That the words loaded for a quote are its parent's opening, on whichever page that is, and are
+  loaded only for someone who can still read it (src/reading.tests, and that model).
 - The worklist and its counts, against that model too, and that a notice lasts NOTICE_SECONDS.
 - That no whole reply tells a new mentor of the earlier notebook, or a participant of a hold or of
   what the other removed, or a young person of a notice or a lapse (src/privacy.tests).
