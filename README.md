@@ -148,10 +148,10 @@ trust sign-in, and don't cover the building of a reply.
   what the other removed, or a young person of a notice or a lapse (src/privacy.tests).
 - Sign-in, and each route's answer to each kind of caller (src/access.tests).
 - The locks, and that a replaced token saves nothing more (src/races.tests). Retries and crashes.
-- Size: test/full_notebook.py runs a notebook of 10,000 entries of 10,000 characters, whose slowest
-  request takes about 1 s. With words that don't compress, that was 5 s when measured by hand.
-  test/full_lapse.sh ends the same notebook with a lapse. By hand, a worklist of 100 notebooks of
-  10,000 short entries took 0.3 s.
+- Size: slow/full_notebook.sh runs a notebook of 10,000 entries of 10,000 characters, with and without
+  a lapse, whose slowest request takes about 1 s. With words that don't compress, that was 5 s when
+  measured by hand. The scripts in test/ do the same with 2,000 entries. By hand, a worklist of 100
+  notebooks of 10,000 short entries took 0.3 s.
 
 **Not hidden:** the time that a reply takes can tell a participant whether what they removed still
 exists, and so hint at a hold or at what the other keeps.

@@ -1,5 +1,5 @@
 #!/usr/bin/env python3
-"""Takes the built server through a notebook that's as full as the limits allow."""
+"""Takes the built server through a notebook of the longest entries, or with --full, a full one."""
 import http.client
 import json
 import os
@@ -9,6 +9,7 @@ import sys
 import time
 
 QUOTA = 5_000
+EACH = QUOTA if "--full" in sys.argv else 1_000
 LONGEST = "\U0001f600" * 10_000
 QUOTE = "\U0001f600" * 80 + "\u2026"
 ADMIN = secrets.token_hex(16)
@@ -68,16 +69,17 @@ def run():
     first_id, mo = start_match()
     first = f"/notebooks/{first_id}"
 
-    # A page of goals, and then one chain of replies that uses up both quotas. Each is as long as
+    # A page of goals, and then one chain of replies that may use up both quotas. Each is as long as
     # can be. The goals are escaped to make the largest body, and the replies aren't, to save time.
     goal = {"kind": "goal", "text": LONGEST}
     goals = [call([mo, yara][n % 2], "POST", f"{first}/entries", goal, 201)["id"] for n in range(100)]
     chain = [goals[-1]]
-    for n in range(2 * QUOTA - len(goals)):
+    for n in range(2 * EACH - len(goals)):
         path = f"{first}/entries/{chain[-1]}/replies"
         reply = call([mo, yara][n % 2], "POST", path, {"text": LONGEST}, 201, escapes=False)
         chain.append(reply["id"])
-    assert call(mo, "POST", f"{first}/entries", goal, 409)["code"] == "over_quota"
+    if EACH == QUOTA:
+        assert call(mo, "POST", f"{first}/entries", goal, 409)["code"] == "over_quota"
 
     # The second page is the largest there can be, with 100 replies that each quote another entry.
     page = call(cleo, "GET", f"{first}/entries?limit=100")
@@ -110,7 +112,7 @@ def run():
         call(mo, "POST", f"{first}/choice", {"keep": []}, 204)
     assert read_all(mo, first) == []
     call(yara, "POST", f"{first}/choice", {"keep": [chain[-1]]}, 204)
-    assert [item["only_held"] for item in call(cleo, "GET", "/closing")["items"]] == [2 * QUOTA - 1]
+    assert [item["only_held"] for item in call(cleo, "GET", "/closing")["items"]] == [2 * EACH - 1]
     assert call(cleo, "GET", f"{first}/entries/{goals[0]}/why")["held_by"] == [hold]
 
     # The release leaves a chain of placeholders, which one removal then takes away.
