@@ -95,36 +95,45 @@ the young person. Each item of `/closing` has:
 **Proved of every route** (the end of src/main.stet):
 - A request only asks for the entries of a notebook that its caller is in, so a new mentor's never
   asks for the last mentor's.
-- Entries are only added, given up or destroyed. Nothing is added to a match that has ended.
-- A side is only given up for the person who signed in, or by the notebook's coordinator for a mentor
-  who hasn't chosen, once the match has ended and the notice's stored time has come.
-- Only a notebook's coordinator asks for its holds, apart from the cleanup. The statement that picks
-  the worklist's notebooks also looks for holds, and is only tested.
+- Only the code that adds, gives up or destroys entries can write to them. Nothing is added to a
+  match that has ended.
+- Only you can give up your side of an entry. The one exception is a lapse: the notebook's
+  coordinator may give up the side of a mentor who hasn't chosen, once the match has ended and the
+  notice is due.
+- Only a notebook's coordinator asks for its holds, apart from the cleanup, which decides what to
+  destroy. The worklist also looks for holds when it picks its notebooks, and that's only tested.
 
 **Proved of each decision,** given the rows that were loaded:
-- A cleanup never picks an entry that either person keeps or that a hold covers, and picks all other
-  words. It leaves a placeholder exactly where a reply stays. It's given all the threads and holds
-  that were loaded for it, and a plan made from whole threads harms nothing in the rest.
-- A person's view has in full just the entries that they keep, and placeholders just above those.
-- A reply's quote is made from the words that were loaded for its own parent: all of them, or the
-  first 80 characters and "…". It's null just if none were loaded, as for a goal or a note.
-- A removal gives up just the entry that it names. A choice gives up all that the person has and
-  didn't list, singly or by its thread, none that it lists, and nothing if it's early or a second
-  one. A lapse gives up all of the mentor's side, and none of the young person's. Each is followed by
-  a cleanup. That a removal cleans up the right thread is left to the database's check, below.
-- A preview's `keeps` and `gives_up` divide the person's entries just as that choice does. The view
-  that it works out is the one that they'd then have, whatever is held or the other keeps. Its lists
-  of goals and placeholders are only tested.
-- The check of a choice's list refuses it only if it names something that the person doesn't have.
-- Neither that refusal nor their view depends on a hold, or on what the other person has removed.
-- Carrying adds only the words of goals that the young person named. A copy is drafted for each, and
-  the drafts don't depend on the earlier notebook's notes, replies or other goals.
-- The reasons for an entry are exactly its keepers, holds and replies, and whatever a cleanup spares
-  has at least one.
+- **Destroying.** A cleanup never picks an entry that either person keeps or that a hold covers. In
+  the threads that it's given, it picks the words of every other entry, and leaves a placeholder
+  exactly where a reply still needs one. It harms no other thread.
+- **Giving up.** A removal gives up just the entry that it names. A choice gives up exactly what you
+  have and didn't list, singly or by its thread, and nothing if the match is active or you're
+  recorded as having chosen. A lapse gives up all of the mentor's side, and none of the young
+  person's.
+- **Cleaning up.** A cleanup follows every removal, choice and lapse. It isn't proved that one follows
+  a hold's release, or that a removal's is of the right thread. The database checks both, below.
+- **Refusing a list.** A choice's list is found wrong just when it names something that you don't
+  have. That doesn't depend on a hold, or on what the other person has removed.
+- **Previews.** A preview's `keeps` and `gives_up` are what that choice would keep and give up. Its
+  `goals_given_up` and `placeholders` are only tested.
+- **Views.** You see in full just the entries that you keep, and a placeholder for any other entry
+  that has one of yours somewhere under it. Neither depends on a hold, or on what the other person
+  has removed.
+- **Quotes.** A quote is made from the words that were loaded for the entry that the reply answers:
+  all of them, or the first 80 characters and "…". It's null just when none were loaded.
+- **Carrying.** Only the words of goals that the young person named reach the new notebook, whatever
+  else the earlier one holds. That each named goal arrives, and only once, is only tested.
+- **Reasons.** The reasons for an entry are exactly its keepers, holds and replies, and whatever a
+  cleanup spares has at least one.
 
-**The proofs stop at SQL.** They know which functions a request calls, and for whom, but not what a
-statement reads, writes or locks, and they wouldn't see a new statement in src/access.stet. They
-trust sign-in, and don't cover the building of a reply.
+**Where the proofs stop:**
+- At SQL. They know which functions a request calls, and for whom, but not what a statement reads,
+  writes or locks. So they don't show that a decision is saved, or that a choice is recorded as made.
+  They trust sign-in, and wouldn't see a new statement in src/access.stet.
+- At the reply. Views, quotes and reasons are proved as rules. That their routes apply those rules to
+  the right person and rows, and send the answers, is only tested.
+- At success. They don't show that a valid request is accepted.
 
 **Checked by the database at every commit** (src/database.stet):
 - A kept or held entry is never erased or deleted, and no entry is left without a reason.
@@ -141,8 +150,8 @@ trust sign-in, and don't cover the building of a reply.
 **Only tested:**
 - The SQL and the replies, including each keeper's `because`. Generated histories of three notebooks,
   with carrying, handovers, previews and lapses, are compared with a plain model (src/histories.tests).
-- That the words loaded for a quote are its parent's opening, on whichever page that is, and are
-  loaded only for someone who can still read it (src/reading.tests, and that model).
+- That a reply's quote is loaded from its parent's opening, on whichever page that is, for everyone
+  who can still read that entry and for nobody else (src/reading.tests, and that model).
 - The worklist and its counts, against that model too, and that a notice lasts NOTICE_SECONDS.
 - That no whole reply tells a new mentor of the earlier notebook, or a participant of a hold or of
   what the other removed, or a young person of a notice or a lapse (src/privacy.tests).
@@ -157,5 +166,5 @@ trust sign-in, and don't cover the building of a reply.
 exists, and so hint at a hold or at what the other keeps.
 
 "Destroyed" means gone from the tables. Postgres's own files and your backups keep old rows until
-they're reused or expire, and a write that had an idempotency key leaves a hash of its request for
-a day.
+they're reused or expire. A write that had an idempotency key leaves a hash of its request for at
+least a day, and longer on a quiet server, since it's later writes with keys that clear it.
