@@ -48,3 +48,50 @@ The owner has settled these as built. I saw each again:
 7. **A mentor can be shown a goal that they gave up,** even by a lapse, if the same two are matched
    again and the young person carries it.
 8. **A mentor can lapse without knowing of the notice,** since nothing has to have shown it to them.
+
+## 2027-01-08, of 635d53d
+
+**No bug found.** This review looked where the one above didn't, on the built server with Postgres 15.
+
+- **A failing database:** six clients took 311 matches from first entry to lapse and carry, retrying
+  under idempotency keys, while a proxy cut 2,370 database connections. Nothing was lost, doubled or
+  half done, and every failure was a 503.
+- **Repeats:** one key from two people, in two notebooks, and 40 times at once. Repeats after a
+  handover, a new token, the match's end and the entry's destruction, which a repeat didn't reveal.
+- **Paging during changes:** 760 pages from two servers, with writes and removals between them, often
+  of the cursor's own entry. Every page and quote agreed with a model.
+- **Odd requests:** doubled, null and misspelled fields, a choice cut off mid-body, half a surrogate
+  pair, HEAD, and another notebook's id in the query or the body. README.md's example works as written.
+- **A large database:** a million entries in 5,000 notebooks with 10,000 holds, most of them loaded by
+  SQL. A full notebook's choice, lapse and release each took under 2 s, and a worklist page 0.2 s. A
+  full notebook also served 200 readers at once.
+- **Old builds left running:** 0b6dbf8 worked beside today's build, and started again after it.
+  c8c959a couldn't write, remove or start again, as README.md says.
+- **A dump and restore:** ids, cursors and the database's rules went on working. But see gap 2.
+
+### Gaps for the owner to decide
+
+1. **Destroyed words can still be read by a plain `select`, from Postgres's statistics.** I wrote 80
+   short notes, waited 16 s for Postgres to analyze the table by itself, and had both people give them
+   all up. `entry` was then empty, but the app's own database role could read all 80, word for word:
+
+       select histogram_bounds from pg_stats where tablename = 'entry' and attname = 'text'
+
+   They outlasted another automatic analysis and `vacuum full analyze`, and went only once the table
+   was analyzed with new entries in it. No route shows them, and a larger table has only a sample
+   there. I don't count it as a bug, since README.md says that "Postgres's own files" keep old rows.
+   But a reader wouldn't expect that to cover a query, and rule 3 in NOTES.md says "gone at once, and
+   for good". Should entries' words be kept out of the statistics?
+2. **A restore undoes removals, holds and token replacements, and the log can't say which.** After a
+   dump, both people removed an entry, the coordinator placed a hold, and the admin replaced a token.
+   Once the dump was restored, the hold was gone, the new token got 401, and the old one read the
+   destroyed entry. Any backup loses later changes, but these can't be done again from the log, whose
+   lines name no notebook, entry or target account. README.md says only that backups keep old rows.
+   Should the log have those ids, and should a restore end every token?
+3. **One stuck notebook can stall the others.** I held a notebook's lock from psql for 40 s, and sent
+   it 30 writes. They all got 503, and a read of an unrelated notebook waited 31 s. The worst that I
+   caused through the API alone was a wait of 0.6 s, by 300 choices at once on a full notebook. Should
+   a write give up sooner on a lock?
+4. **The admin can't list the notebooks that need a handover.** `GET /notebooks` is empty for the
+   admin, and `GET /closing` is 403. So when a coordinator leaves, the admin finds their notebooks' ids
+   by making a token for them, which can also read every entry there. Should the admin have a list?
