@@ -2,9 +2,7 @@
 
 ## Open questions
 
-1. **Is null the right quote for a reply to a placeholder?** Quotes were asked for on every reply,
-   but quoting an entry that the reader has removed, or that was destroyed, would break rules 3 and
-   4. So there the quote is null, and an app can tell why from the reply's `parent_id`.
+None.
 
 ## Rules that must always hold
 
@@ -24,7 +22,7 @@
     me of a hold, or of what the other person keeps.
 11. A quote is word for word the opening of the entry that its reply answers, and never of any other
     entry.
-12. A reply's quote is the same however I page through the notebook.
+12. A reply's quote is the same however I page through the notebook. Another reader's may differ.
 
 ## Other rules
 
@@ -36,9 +34,11 @@
   removed.
 - A placeholder has only its id and its parent's. Neither person is told what the other has removed.
 - A reply quotes the first 80 characters of the entry that it directly answers, untidied, and then
-  one "…" if there are more. Characters are code points, as for the limit of 10,000.
+  one "…" if there are more. Characters are code points, as for the limit of 10,000, so the cut may
+  part a letter from its accent.
 - A reply has a quote only for someone who can still read the entry that it answers. So each of the
-  two loses it by giving up that entry, and the coordinator when its words are destroyed.
+  two loses it by giving up that entry, and the coordinator when its words are destroyed. A reply to
+  a placeholder has a null quote.
 - Two people have one active match at a time, but each may have other matches.
 - A match that has ended can't be reopened or written in.
 - Each person chooses once, after the match, and may still remove single entries later. Keeping an
@@ -77,6 +77,8 @@
   order, oldest first, whatever order they were named in.
 - An entry or a hold's reason has up to 10,000 characters. Each person may write 5,000 entries in a
   notebook, counting carried goals and those since removed.
+- A write that had an idempotency key leaves a hash of its request for at least a day, even if its
+  words are destroyed.
 - Once the admin has a person's new token, nothing more is saved with their old one. The replacement
   first waits for any of that token's writes that are already under way in the database.
 - The admin has no route to a notebook's entries, but can make a token for anyone, so ADMIN_TOKEN is
