@@ -11,8 +11,24 @@ import ./scene { with_match }
 with scenarios
 with keys.Keys, KeyChecks = scene.test_keys()
 
-const secrets_in_statistics: Sql =
-  "select attname from pg_stats where pg_stats::text like '%secret number%'"
+// This searches every table and view that the role may read, including Postgres's own and any
+// that's added later, for the word "secret" as text or as bytes. Its own text is in
+// pg_stat_activity, so it spells the word backward.
+const search_for_secrets: Sql = """
+  select relname::text from pg_class, reverse('terces') word
+  where case when relkind in ('r', 'p', 'v', 'm') and has_table_privilege(oid, 'select')
+      and has_schema_privilege(relnamespace, 'usage')
+    then xpath_exists('//found', query_to_xml(format(
+      'select 1 as found from %s as searched where searched::text ~ %L limit 1',
+      oid::regclass, word || ' number|' || encode(convert_to(word, 'utf8'), 'hex')),
+      false, false, ''))
+  end
+  order by 1
+  """
+
+fn places_with_secrets() -> List<Text> {
+  test_db.rows(search_for_secrets).map(row => row[0] else "")
+}
 
 fn analyze() { scene.execute("analyze") }
 
@@ -23,7 +39,40 @@ test "notes that were analyzed leave no words behind when both people keep nothi
     cleo.end_match()
     for seat in [mo, yara] { seat.keep([]) }
     expect scene.stored() == []
-    expect test_db.rows(secrets_in_statistics) == []
+    expect places_with_secrets() == []
+  })
+}
+
+type Ending = removal | choice | lapse | release
+
+test "however an entry is destroyed, nothing that the role can read has its words" {
+  set_time_limit(2m)
+  (ending, leaves_placeholder) = (each(Ending.all), each(false, true))
+  with_match((cleo, mo, yara) => {
+    // Postgres lists repeated values apart from the others. A key has a write stored for a retry.
+    var with_key = copy yara
+    with_key.person.client = yara.person.client.with_header("idempotency-key", "first")
+    goal = with_key.goal("secret number 1")
+    secrets = [goal, mo.note("secret number 1"), mo.reply(goal, "secret number 2")]
+    kept: List<Int> = if leaves_placeholder { [yara.reply(goal, "kept")] } else { [] }
+    hold = if ending == :release { some(cleo.hold(none)) } else { none }
+    cleo.make_overdue()
+    next = scene.rematched(cleo, yara)
+    carried = next.young.carry(yara, goal)
+
+    analyze()
+    expect places_with_secrets().has("entry")
+
+    for seat in [next.mentor, next.young] { seat.remove(carried) }
+    yara.keep(kept)
+    match ending {
+      :removal => for id in secrets { mo.remove(id) }
+      :choice | :release => mo.keep([])
+      :lapse => cleo.lapse()
+    }
+
+    if hold is some(id) { cleo.release(id) }
+    expect places_with_secrets() == []
   })
 }
 
@@ -47,8 +96,8 @@ const sampled_and_destroyed: Sql = """
 test "an upgrade clears the words that were destroyed before it" {
   steps = Migrations.steps[..steps_with_sampling]
   test_db.run(main.main, steps, autostart: false, inserts: [sampled_and_destroyed], () => {
-    expect test_db.rows(secrets_in_statistics) == [["text"]]
+    expect places_with_secrets() == ["pg_stats"]
     scenarios.start([])
-    expect test_db.rows(secrets_in_statistics) == []
+    expect places_with_secrets() == []
   })
 }
