@@ -23,6 +23,8 @@ None.
 11. A quote is word for word the opening of the entry that its reply answers, and never of any other
     entry.
 12. A reply's quote is the same however I page through the notebook. Another reader's may differ.
+13. Once an entry is destroyed, the service's database role can't read its words back, unless a
+    carried goal or a hold's reason has them too.
 
 ## Other rules
 

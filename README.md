@@ -155,6 +155,7 @@ the young person. Each item of `/closing` has:
 - The worklist and its counts, against that model too, and that a notice lasts NOTICE_SECONDS.
 - That no whole reply tells a new mentor of the earlier notebook, or a participant of a hold or of
   what the other removed, or a young person of a notice or a lapse (src/privacy.tests).
+- That destroyed words are in no table or view that the database role can read (src/cleanup.tests).
 - Sign-in, and each route's answer to each kind of caller (src/access.tests).
 - The locks, and that a replaced token saves nothing more (src/races.tests). Retries and crashes.
 - Size: slow/full_notebook.sh runs a notebook of 10,000 entries of 10,000 characters, with and without
@@ -165,6 +166,9 @@ the young person. Each item of `/closing` has:
 **Not hidden:** the time that a reply takes can tell a participant whether what they removed still
 exists, and so hint at a hold or at what the other keeps.
 
-"Destroyed" means gone from the tables. Postgres's own files and your backups keep old rows until
-they're reused or expire. A write that had an idempotency key leaves a hash of its request for at
-least a day, and longer on a quiet server, since it's later writes with keys that clear it.
+"Destroyed" means that no query by the service's database role returns the words, unless a carried
+goal or a hold's reason has them too. Postgres is told to keep no sample of entries' words in its
+statistics, and the first start after an upgrade drops any that it has. Its files on disk and your
+backups keep old rows until they're reused or expire. A write that had an idempotency key leaves a
+hash of its request for at least a day, and longer on a quiet server, since it's later writes with
+keys that clear it.

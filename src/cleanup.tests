@@ -98,6 +98,7 @@ test "an upgrade clears the words that were destroyed before it" {
   test_db.run(main.main, steps, autostart: false, inserts: [sampled_and_destroyed], () => {
     expect places_with_secrets() == ["pg_stats"]
     scenarios.start([])
+    scenarios.wait_for(1m, () => scene.admin().get("/me").end is :status(200))
     expect places_with_secrets() == []
   })
 }

@@ -346,5 +346,32 @@ pub Migrations is db.Schema {
         """,
     ),
     db_rules.drop("side_is_only_removed_by_its_owner"),
+
+    // A sample of entries' words in pg_stats would outlast them. The first statement stops the
+    // sampling. Short of being a superuser, the way to drop the last sample is to set the column's
+    // type, which rewrites no row. Postgres refuses that while a trigger names the column, so those
+    // are lifted and put back, in this one transaction.
+    db.step(
+      "keep_words_out_of_statistics",
+      """
+        alter table entry alter column text set statistics 0;
+        do $$
+        declare
+          lifted record;
+          definitions text[] := array[]::text[];
+        begin
+          for lifted in
+            select tgname, pg_get_triggerdef(oid) as definition from pg_trigger
+            where tgrelid = 'entry'::regclass and not tgisinternal
+          loop
+            definitions := definitions || lifted.definition;
+            execute format('drop trigger %I on entry', lifted.tgname);
+          end loop;
+
+          alter table entry alter column text type text;
+          execute array_to_string(definitions, ';');
+        end $$
+        """,
+    ).ignorable(),
   ]
 }
