@@ -25,6 +25,7 @@ None.
 12. A reply's quote is the same however I page through the notebook. Another reader's may differ.
 13. Once an entry is destroyed, the service's database role can't read its words back, unless a
     carried goal or a hold's reason has them too.
+14. A token that was replaced never works again, even after a restore by README.md's steps.
 
 ## Other rules
 

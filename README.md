@@ -37,6 +37,41 @@ api "$cleo" GET /notebooks/1/entries/1/why  # the mentor still keeps it
 To upgrade from a build that numbered all entries from one counter, stop it first. It can't write or
 remove entries once the newer migrations have run, and won't start again.
 
+### Backing up
+
+The service may keep running. The file has the words of every entry, so guard it like the database.
+
+```sh
+pg_dump --format=custom --file=notebook.dump "$DATABASE_URL"
+```
+
+### Restoring
+
+**A restore undoes every later removal, choice, hold and handover, and the log can't redo them,**
+since it names no notebook or entry. So words that were destroyed come back, later holds are gone,
+and a notebook returns to its earlier coordinator with no record of the handovers since. Later
+accounts, matches and entries are lost too, and their ids are given out again.
+
+The steps are the same for a backup that was made under an earlier build.
+
+1. Stop every copy of the service.
+2. Make a new, empty database that the service's role owns, as with `createdb --owner=ROLE NAME`.
+   Set RESTORED_URL to its address, as that role.
+3. Run both of these. **Never start the service on a restored database until the second has
+   succeeded,** since the backup has tokens that may since have been stolen and replaced.
+
+   ```sh
+   pg_restore --single-transaction --no-owner --no-privileges --dbname="$RESTORED_URL" notebook.dump
+   psql --command='update account set token_hash = null' "$RESTORED_URL"
+   ```
+
+4. Start the service with that address as its DATABASE_URL, and drop the old database.
+5. Every token but ADMIN_TOKEN now gets 401. The admin lists people with `GET /accounts`, and makes
+   each a new one with `POST /accounts/:id/token`.
+
+Run the `psql` command after any other kind of restore too, such as from a snapshot or to a point in
+time, since the service can't tell that there was one. A restart or an upgrade ends no token.
+
 ## Routes
 
 Callers send a bearer token. Below, `…` is `/notebooks/:id`, which is 404 to all but its three people.
@@ -158,6 +193,7 @@ the young person. Each item of `/closing` has:
 - That destroyed words are in no table or view that the database role can read (src/cleanup.tests).
 - Sign-in, and each route's answer to each kind of caller (src/access.tests).
 - The locks, and that a replaced token saves nothing more (src/races.tests). Retries and crashes.
+- That a backup and a restore, by the commands above, end every token (test/restore.py).
 - Size: slow/full_notebook.sh runs a notebook of 10,000 entries of 10,000 characters, with and without
   a lapse, whose slowest request takes about 1 s. With words that don't compress, that was 5 s when
   measured by hand. The scripts in test/ do the same with 2,000 entries. By hand, a worklist of 100

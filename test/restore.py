@@ -1,21 +1,24 @@
 #!/usr/bin/env python3
-"""Backs up the built server's database and restores it, which has to end every stored token."""
+"""Backs up and restores with README.md's own commands, which have to end every stored token."""
+import os
+import pathlib
 import subprocess
 
 from service import ADMIN, call, new_match, note, psql, serving
 
-BACK_UP = 'pg_dump --format=custom --file=notebook.dump "$DATABASE_URL"'
-RESTORE = 'pg_restore --no-owner --dbname="$DATABASE_URL" notebook.dump'
+README = (pathlib.Path(__file__).resolve().parent.parent / "README.md").read_text()
 
 
-def run(steps):
-    subprocess.run(["sh", "-ec", steps], check=True)
+def follow(heading):
+    commands = README.split(f"### {heading}\n")[1].split("```sh\n")[1].split("```")[0]
+    env = {**os.environ, "RESTORED_URL": os.environ["DATABASE_URL"]}
+    subprocess.run(["sh", "-ec", commands], env=env, check=True)
 
 
 with serving():
     notebook, cleo, mo, yara = new_match()
     call(yara.token, "POST", f"{notebook}/entries", note("before"), 201)
-    run(BACK_UP)
+    follow("Backing up")
     call(yara.token, "POST", f"{notebook}/entries", note("after"), 201)
     stolen = yara.token
     yara.replace_token()
@@ -29,7 +32,7 @@ with serving():
 # The script's role can't make a new database, so it empties the one that it has.
 empty = "set client_min_messages = warning; drop schema public cascade; create schema public"
 subprocess.run(psql() + ["-c", empty], check=True)
-run(RESTORE)
+follow("Restoring")
 
 with serving():
     for token in [stolen] + tokens:
