@@ -67,3 +67,73 @@ test "the admin hands a notebook and its holds to another coordinator" {
     dev.release(hold)
   })
 }
+
+// Runs a scene on a new match of Cleo, Mo and Yara, and also gives it the coordinator Dan.
+fn with_dan(play: fn(Seat, Seat, Seat, Seat)) {
+  scene.with_server(() => {
+    trio = scene.matched(
+      add_person("Cleo", "coordinator"),
+      add_person("Mo", "mentor"),
+      add_person("Yara", "young_person"),
+    )
+
+    dan = Seat { ..copy trio.coordinator, person: add_person("Dan", "coordinator") }
+    play(trio.coordinator, trio.mentor, trio.young, dan)
+  })
+}
+
+test "a notebook's three people see that it was handed over and back, even after the match" {
+  with_dan((cleo, mo, yara, dan) => {
+    _ = yara.note("met")
+    cleo.hand_to(dan.person)
+    expect dan.handovers() == ["Cleo to Dan"] and cleo.get("/handovers").status() == 404
+    wait(1m)
+    cleo.hand_to(cleo.person)
+
+    all = cleo.get("/handovers")
+    as_cleo = json.object().put("id", cleo.person.id).put("name", "Cleo").finish()
+    as_dan = json.object().put("id", dan.person.id).put("name", "Dan").finish()
+    (away, back) = (all.json_at("items.0.at"), all.json_at("items.1.at"))
+    first = "\{\"from\":{as_cleo},\"to\":{as_dan},\"at\":{away}}"
+    second = "\{\"from\":{as_dan},\"to\":{as_cleo},\"at\":{back}}"
+    expect all.json_at("items") == "[{first},{second}]"
+    expect json.decode<Moment>(back) - json.decode<Moment>(away) >= 1m
+
+    for seat in [cleo, mo, yara] {
+      page = seat.get("/handovers?limit=1")
+      last = seat.get("/handovers?limit=1&after={page.text_at("next")}")
+      expect (page.json_at("items"), last.json_at("items")) == ("[{first}]", "[{second}]")
+      expect json.parse(last.body).at("next").opt_text() is none
+    }
+
+    expect dan.get("/handovers").status() == 404
+    expect scene.admin().get(cleo.path("/handovers")).status() == 404
+
+    cleo.end_match()
+    for seat in [mo, yara] { seat.keep([]) }
+    for seat in [cleo, mo, yara] { expect seat.get("/handovers").body == all.body }
+  })
+}
+
+test "a handover that changes nothing, is refused or is repeated adds no record" {
+  with_dan((cleo, mo, yara, dan) => {
+    other = scene.rematched(cleo, yara).coordinator
+    cleo.hand_to(cleo.person)
+    expect cleo.handover_to(mo.person).send().status() == 400
+    expect cleo.handovers() == []
+
+    with_key = scene.admin().with_header("idempotency-key", "once")
+    to_dan = json.object().put("coordinator_id", dan.person.id).finish()
+    for _ in 0..2 {
+      expect with_key.put(cleo.path("/coordinator"), to_dan).status() == 204
+    }
+
+    expect yara.handovers() == ["Cleo to Dan"]
+    expect other.handovers() == []
+
+    // A late repeat doesn't hand it over again.
+    cleo.hand_to(cleo.person)
+    expect with_key.put(cleo.path("/coordinator"), to_dan).status() == 204
+    expect cleo.handovers() == ["Cleo to Dan", "Dan to Cleo"]
+  })
+}

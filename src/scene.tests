@@ -218,3 +218,14 @@ pub fn Seat.handover_to(self, next: Person) -> scenarios.Call {
   body = json.object().put("coordinator_id", next.id).finish()
   admin().new_request("PUT", @path("/coordinator"), body)
 }
+
+pub fn Seat.hand_to(self, next: Person) { expect @handover_to(next).send().status() == 204 }
+
+// The handovers on the first page, each as "Cleo to Dan".
+pub fn Seat.handovers(self) -> List<Text> {
+  page = @get("/handovers")
+  expect page.status() == 200
+  List.filled_by(page.int_at("items.size"), at => {
+    "{page.text_at("items.{at}.from.name")} to {page.text_at("items.{at}.to.name")}"
+  })
+}
