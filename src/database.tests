@@ -130,6 +130,14 @@ test "the database keeps a hold's record as it was placed, and as it was release
   })
 }
 
+test "the database records a change of coordinator, whichever program makes it" {
+  with_match((_, mo, _) => {
+    dan = scene.add_person("dan", "coordinator")
+    for _ in 0..2 { execute("update notebook set coordinator_id = {dan.id}") }
+    expect mo.handovers() == ["first coordinator to dan"]
+  })
+}
+
 test "the database refuses to reopen an ended match, or to write in it" {
   with_match((cleo, mo, _) => {
     cleo.end_match()

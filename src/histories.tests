@@ -3,7 +3,7 @@
 import json { Json }
 import keys
 import server/scenarios
-import ./model { Closing, Entry, Hold, Model, Notice, Preview, Shown, Who, Why }
+import ./model { Closing, Entry, Handover, Hold, Model, Named, Notice, Preview, Shown, Who, Why }
 import ./scene { Person, Seat, Trio }
 
 with scenarios
@@ -28,6 +28,7 @@ type Action =
   | carry(source: Pairing, Pick, Pick)
   | end_and_carry_each(source: Pairing)
   | hand_over
+  | hand_to_the_same
   | give_notice
   | lapse
   | wait_a_week
@@ -207,8 +208,14 @@ fn read_notice(seat: Seat) -> Notice? {
   Notice { ..notice, due_at: minute_of(notice.due_at), lapsed_at: notice.lapsed_at.map(minute_of) }
 }
 
+fn read_handovers(seat: Seat) -> List<Handover> {
+  items = json.decode_strict<List<Handover>>(seat.get("/handovers?limit=100").json_at("items"))
+  items.map(item => Handover { ..copy item, at: minute_of(item.at) })
+}
+
 fn Book.check(self) {
   for viewer in [some(Who.mentor), some(:young_person), none] {
+    expect read_handovers(@seat(viewer)) == @model.handovers
     expect read_view(@seat(viewer)) == @model.sees(viewer)
     expect read_notice(@seat(viewer))
       == if viewer == some(:young_person) { none } else { @model.notice }
@@ -262,11 +269,20 @@ fn World.end_and_carry_each(edit self, source: Int, target: Int) {
   for entry in earlier.model.entries { @books[target].carry(earlier, [entry.id]) }
 }
 
+fn name_of(person: Person) -> Named {
+  Named { id: person.id, name: person.client.get("/me").text_at("name") }
+}
+
 fn World.hand_over(edit self, at: Int) {
   last = copy @books[at].trio.coordinator
   next = @coordinators[if last.person.id == @coordinators[0].id { 1 } else { 0 }]
-  expect last.handover_to(next).send().status() == 204
+  last.hand_to(next)
   @books[at].trio.coordinator.person = next
+  @books[at].model.handovers.push(Handover {
+    from: name_of(last.person),
+    to: name_of(next),
+    at: minute_of(Clock.now()),
+  })
 }
 
 fn World.run(edit self, pairing: Pairing, action: Action) {
@@ -291,6 +307,7 @@ fn World.run(edit self, pairing: Pairing, action: Action) {
     }
     :end_and_carry_each(source) => @end_and_carry_each(Int(source), at)
     :hand_over => @hand_over(at)
+    :hand_to_the_same => @books[at].seat(none).hand_to(@books[at].seat(none).person)
     :give_notice => @books[at].give_notice()
     :lapse => @books[at].lapse()
     :wait_a_week => scenarios.move_clock(24h * 7)
@@ -311,7 +328,9 @@ fn World.check(self, books: [Book]) {
     book.check()
     members = [book.trio.coordinator, book.trio.mentor, book.trio.young]
     for person in people.filter(each => members.all(seat => seat.person.id != each.id)) {
-      expect person.client.get(book.trio.young.path("/entries")).status() == 404
+      for list in ["/entries", "/handovers"] {
+        expect person.client.get(book.trio.young.path(list)).status() == 404
+      }
     }
   }
 

@@ -25,6 +25,9 @@ pub data Notice is Json {
   lapsed_at: Moment? = none,
 }
 
+pub data Named { id: Int, name: Text }
+pub data Handover is Json { from: Named, to: Named, at: Moment }
+
 // Destroyed entries stay in the model. What exists is worked out afresh from the claims each time.
 pub data Model {
   entries: List<Entry> = [],
@@ -32,6 +35,7 @@ pub data Model {
   has_ended: Bool = false,
   have_chosen: Set<Who> = Set(),
   notice: Notice? = none,
+  handovers: List<Handover> = [],
 }
 
 fn Model.top(self, id: Int) -> Int {

@@ -209,6 +209,25 @@ test "a lapse comes before a handover, or is refused" {
   expect seen == ["204 204 []", "404 204 [met]"]
 }
 
+test "two handovers are recorded in the order that they took effect, however they overlap" {
+  set_time_limit(2m)
+  seen = outcomes((cleo, mo, _, head_start) => {
+    to_dan = cleo.handover_to(scene.add_person("dan", "coordinator"))
+    to_eve = cleo.handover_to(scene.add_person("eve", "coordinator"))
+    statuses = race(head_start, () => to_dan.send(), () => to_eve.send())
+    page = mo.get("/handovers")
+    expect page.int_at("items.1.to.id") == mo.get("").int_at("coordinator_id")
+    times = [0, 1].map(at => json.decode<Moment>(page.json_at("items.{at}.at")))
+    expect times.is_sorted()
+    "{statuses} [{mo.handovers().join(", ")}]"
+  })
+
+  expect seen == [
+    "204 204 [first coordinator to dan, dan to eve]",
+    "204 204 [first coordinator to eve, eve to dan]",
+  ]
+}
+
 // ## Replacing a token
 
 // The admin's token is a setting, and can't be replaced while the server runs.
