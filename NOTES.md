@@ -26,11 +26,15 @@ None.
 13. Once an entry is destroyed, the service's database role can't read its words back, unless a
     carried goal or a hold's reason has them too.
 14. A token that was replaced never works again, even after a restore by README.md's steps.
+15. The two of us can see every change of our coordinator, and that record never changes. Those from
+    before there was a record aren't known, and a restore loses any that came after its backup.
 
 ## Other rules
 
 - A coordinator acts only on the notebooks that they oversee. They can read all that still exists
   there, even after the match.
+- A handover that's refused, or that names the current coordinator, records nothing. A coordinator who
+  has been replaced can't see the record, and nor can the admin.
 - Both people keep a new entry, whoever wrote it. Nobody can edit one, and a removal can't be
   undone.
 - Removing an entry doesn't remove the replies to it. Nobody can reply to an entry that they've

@@ -85,6 +85,7 @@ Callers send a bearer token. Below, `…` is `/notebooks/:id`, which is 404 to a
 | `POST /notebooks` | coordinators | `{mentor_id, young_person_id}` starts a match |
 | `PUT …/coordinator` | admin | `{coordinator_id}` hands the notebook over |
 | `GET …`, `GET …/people` | all three | The match, and its people |
+| `GET …/handovers` | all three | Each change of coordinator, oldest first, as `{from, to, at}`. `from` and `to` are `{id, name}` |
 | `GET …/entries` | all three | Their own view, oldest first. Each `state` is `whole` or `placeholder` |
 | `POST …/entries` | the two | `{kind, text}`: a `goal` or a `note` |
 | `POST …/entries/:id/replies` | the two | `{text}` |
@@ -128,8 +129,8 @@ the young person. Each item of `/closing` has:
 ## How sure it is
 
 **Proved of every route** (the end of src/main.stet):
-- A request only asks for the entries of a notebook that its caller is in, so a new mentor's never
-  asks for the last mentor's.
+- A request only asks for the entries or handovers of a notebook that its caller is in, so a new
+  mentor's never asks for the last mentor's.
 - Only the code that adds, gives up or destroys entries can write to them. Nothing is added to a
   match that has ended.
 - Only you can give up your side of an entry. The one exception is a lapse: the notebook's
@@ -181,6 +182,7 @@ the young person. Each item of `/closing` has:
 - A carried goal has the words of a goal that the same young person keeps in an ended match.
 - A match keeps its two people, and is never reopened. A choice comes after its end, and is final.
 - A hold's record is never deleted, and is only changed by its release.
+- A change of coordinator is recorded by the database itself. No record is ever changed or deleted.
 
 **Only tested:**
 - The SQL and the replies, including each keeper's `because`. Generated histories of three notebooks,

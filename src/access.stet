@@ -330,6 +330,17 @@ pub fn people_of(reader: Reader) -> sql.Rows<Accounts> {
   Accounts.whole().shared().where("id = any({ids[..]})").read_only()
 }
 
+// ## Handovers
+
+pub type Handovers {}
+
+Handovers is tables.Shared { name = "handover" }
+
+// Only the database writes these, whenever a notebook's coordinator changes.
+pub fn handovers_of(reader: Reader) -> sql.Rows<Handovers> {
+  Handovers.rows().read_only().where("notebook_id = {reader.notebook.id}")
+}
+
 // ## Entries
 
 pub type Entries {}

@@ -41,7 +41,9 @@ fn set_up(name: Str) -> Customer {
   next.coordinator.release(next.coordinator.hold(none))
   _ = next.coordinator.hold(carried)
   latest = next.young.goal("{name}'s new goal")
-  for list in ["/entries", "/holds", "/people"] {
+  next.coordinator.hand_to(scene.add_person("{name} stand-in", "coordinator"))
+  next.coordinator.hand_to(first.coordinator.person)
+  for list in ["/entries", "/holds", "/people", "/handovers"] {
     after = next.coordinator.get("{list}?limit=1").text_at("next")
     _ = next.coordinator.get("{list}?limit=1&after={after}")
   }

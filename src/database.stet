@@ -373,5 +373,38 @@ pub Migrations is db.Schema {
         end $$
         """,
     ).ignorable(),
+
+    // The database writes this record, so no route or older build can change a coordinator without
+    // one. Each notebook numbers its own, since a page's cursor would show a shared counter. The
+    // number and the time are both taken under the notebook's lock, so they're in the same order.
+    db.step(
+      "record_handovers",
+      """
+        create table handover (
+          notebook_id bigint not null references notebook,
+          number bigint not null,
+          from_id bigint not null references account,
+          from_name text not null,
+          to_id bigint not null references account,
+          to_name text not null,
+          handed_at timestamptz not null,
+          primary key (notebook_id, number));
+        create function record_handover() returns trigger language plpgsql as $$
+        begin
+          insert into handover (notebook_id, number, from_id, from_name, to_id, to_name, handed_at)
+          values (
+            new.id, (select count(*) + 1 from handover where notebook_id = new.id),
+            old.coordinator_id, (select name from account where id = old.coordinator_id),
+            new.coordinator_id, (select name from account where id = new.coordinator_id),
+            clock_timestamp());
+          return null;
+        end $$;
+        create trigger record_handover after update of coordinator_id on notebook
+          for each row when (new.coordinator_id <> old.coordinator_id)
+          execute function record_handover()
+        """,
+    ),
+    db_rules.on_update("handover_is_never_changed", "handover", "false"),
+    db_rules.on_delete("handover_is_never_deleted", "handover", "false"),
   ]
 }

@@ -138,6 +138,16 @@ test "the database records a change of coordinator, whichever program makes it" 
   })
 }
 
+test "a handover's record stays as it was made" {
+  with_match((cleo, mo, _) => {
+    cleo.hand_to(scene.add_person("dan", "coordinator"))
+    expect refusal("delete from handover").contains("handover_is_never_deleted")
+    expect refusal("update handover set to_name = 'eve'").contains("handover_is_never_changed")
+    execute("update account set name = 'renamed'")
+    expect mo.handovers() == ["first coordinator to dan"]
+  })
+}
+
 test "the database refuses to reopen an ended match, or to write in it" {
   with_match((cleo, mo, _) => {
     cleo.end_match()
@@ -360,6 +370,16 @@ test "a match that ended under the first release can be closed out" {
     cleo.lapse()
     expect nia.sees() == [] and cleo.sees() == ["old"]
     expect cleo.worklist().json_at("items") == "[]"
+  })
+}
+
+test "a notebook from the first release has no handovers until its next one" {
+  steps = Migrations.steps[..first_release_steps]
+  test_db.run(main.main, steps, inserts: [first_release_rows], () => {
+    yara = Seat { person: scene.sign_in("yara", 5), notebook_id: 1 }
+    expect yara.handovers() == []
+    yara.hand_to(scene.add_person("dan", "coordinator"))
+    expect yara.handovers() == ["cleo to dan"]
   })
 }
 

@@ -95,6 +95,9 @@ claim never uses access.entries_in except [
   access.writable_entries,
 ]
 
+// Only a notebook's three people reach its handovers.
+claim before access.handovers_of(reader) inside http.run_route { is_caller(reader) }
+
 // Only carrying opens an earlier match, and its own claims say what it takes from there.
 claim never uses access.earlier_match except [carrying.carry_goals]
 claim never uses access.reader_of except [access.open, access.lock, access.earlier_match]

@@ -1,6 +1,7 @@
 // A coordinator matches a mentor with a young person, which opens their notebook.
 import error
 import json { Json }
+import sql { Row }
 import server/db { Page, Tx }
 import server/http { Created, SignedIn }
 import server/owned
@@ -16,6 +17,7 @@ pub fn add_routes(edit router: http.Router<User>) {
   router.query("GET /notebooks/:notebook_id/people", list_people)
   router.change("POST /notebooks/:notebook_id/end", end_match)
   router.change("PUT /notebooks/:notebook_id/coordinator", hand_over)
+  router.query("GET /notebooks/:notebook_id/handovers", list_handovers)
 }
 
 data NewMatch is Json { mentor_id: Int, young_person_id: Int }
@@ -100,10 +102,11 @@ fn end_match(writer: Writer, edit tx: Tx) {
   tx.execute("update {access.locked_notebook(writer)} set ended_at = now() where ended_at is null")
 }
 
-data Handover is Json { coordinator_id: Int }
+data NewCoordinator is Json { coordinator_id: Int }
 
-// Without this, a coordinator who left would leave holds that nobody could release.
-fn hand_over(admin: Admin, edit tx: Tx, notebook_id: Int, new: Handover) {
+// Without this, a coordinator who left would leave holds that nobody could release. The database
+// records the change (see record_handovers in database.stet).
+fn hand_over(admin: Admin, edit tx: Tx, notebook_id: Int, new: NewCoordinator) {
   check_role(
     edit tx,
     http.caller_of_staff(admin),
@@ -115,4 +118,27 @@ fn hand_over(admin: Admin, edit tx: Tx, notebook_id: Int, new: Handover) {
     update {access.all_notebooks(admin)} set coordinator_id = {new.coordinator_id}
     where id = {notebook_id}
     """)
+}
+
+data HandoverRow is Row {
+  number: Int,
+  from_id: Int,
+  from_name: Text,
+  to_id: Int,
+  to_name: Text,
+  handed_at: Moment,
+}
+
+data Named { id: Int, name: Text }
+data Handover is Json { from: Named, to: Named, at: Moment }
+
+fn list_handovers(reader: Reader, edit tx: Tx, paging: owned.Wanted<100>) -> Page<Handover> {
+  page = tx.page<HandoverRow>(access.handovers_of(reader), "number", paging.page())
+  items = page.items.map(row => Handover {
+    from: Named { id: row.from_id, name: row.from_name },
+    to: Named { id: row.to_id, name: row.to_name },
+    at: row.handed_at,
+  })
+
+  Page { items, next: page.next }
 }

@@ -35,10 +35,12 @@ test "a new mentor can't tell what else was in the last notebook" {
   two_worlds.run(with_server, worlds => {
     Trio { coordinator: cleo, mentor: mo, young: yara } = scene.new_trio()
     nia = scene.add_person("nia", "mentor")
+    dan = scene.add_person("dan", "coordinator")
     goal = yara.goal("swim")
     note = worlds.secretly(owner: yara.person.client, outsiders: [nia.client], () => {
       _ = (yara.goal("private"), mo.reply(goal, "a reply"), cleo.hold(goal))
       mo.remove(goal)
+      for coordinator in [dan, cleo.person] { cleo.hand_to(coordinator) }
       mo.try_write("note", "a note")
     })
 
@@ -46,6 +48,8 @@ test "a new mentor can't tell what else was in the last notebook" {
     next = scene.matched(cleo.person, nia, yara.person)
     _ = next.mentor.reply(next.young.carry(yara, goal), "by June?")
     expect next.mentor.sees() == ["swim", "by June?"]
+    for coordinator in [dan, cleo.person] { next.coordinator.hand_to(coordinator) }
+    _ = next.mentor.get("/handovers?limit=1").text_at("next")
 
     // She names each of the earlier entries, under her own notebook's path and under theirs.
     for id in goal..=note.int_at("id") {
