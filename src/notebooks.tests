@@ -1,5 +1,5 @@
 import keys
-import server/scenarios { wait }
+import server/scenarios { Reply, wait }
 import ./scene { Seat, add_person, with_match }
 
 with scenarios
@@ -135,5 +135,47 @@ test "a handover that changes nothing, is refused or is repeated adds no record"
     cleo.hand_to(cleo.person)
     expect with_key.put(cleo.path("/coordinator"), to_dan).status() == 204
     expect cleo.handovers() == ["Cleo to Dan", "Dan to Cleo"]
+  })
+}
+
+fn overseen_by(id: Int, query: Str = "") -> Reply {
+  scene.admin().get("/accounts/{id}/notebooks{query}")
+}
+
+test "the admin lists a coordinator's notebooks, without replacing their token" {
+  with_dan((cleo, _, yara, dan) => {
+    second = scene.rematched(cleo, yara).coordinator
+    second.end_match()
+    active = "\{\"id\":{cleo.notebook_id},\"ended_at\":null}"
+    ended = "\{\"id\":{second.notebook_id},\"ended_at\":{second.get("").json_at("ended_at")}}"
+    expect overseen_by(cleo.person.id).json_at("items") == "[{active},{ended}]"
+    expect overseen_by(dan.person.id).json_at("items") == "[]"
+
+    page = overseen_by(cleo.person.id, "?limit=1")
+    last = overseen_by(cleo.person.id, "?limit=1&after={page.text_at("next")}")
+    expect (page.json_at("items"), last.json_at("items")) == ("[{active}]", "[{ended}]")
+
+    cleo.hand_to(dan.person)
+    expect overseen_by(cleo.person.id).json_at("items") == "[{ended}]"
+    expect overseen_by(dan.person.id).json_at("items") == "[{active}]"
+    expect cleo.person.client.get("/me").status() == 200
+  })
+}
+
+test "only the admin lists an account's notebooks, and only a coordinator's" {
+  with_match((cleo, mo, yara) => {
+    expect overseen_by(cleo.person.id).status() == 200
+    for id in [mo.person.id, yara.person.id, scene.admin().get("/me").int_at("id"), 999] {
+      expect overseen_by(id).status() == 404
+    }
+
+    others = [cleo, mo, yara].map(seat => (copy seat.person.client, 403))
+    for (client, status) in others + [(scenarios.anonymous(), 401)] {
+      for id in [cleo.person.id, 999] {
+        refused = client.get("/accounts/{id}/notebooks")
+        expect (refused.status(), refused.body)
+          == (status, client.post("/accounts/{id}/token", "").body)
+      }
+    }
   })
 }
