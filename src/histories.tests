@@ -322,6 +322,8 @@ fn World.run(edit self, pairing: Pairing, action: Action) {
   @books[at].model.forget_unclaimed()
 }
 
+data Listed is Json { id: Int, ended_at: Moment? }
+
 fn World.check(self, books: [Book]) {
   people = @coordinators + @books.flat_map(book => Who.all.map(who => book.seat(who).person))
   for book in books {
@@ -338,6 +340,11 @@ fn World.check(self, books: [Book]) {
     theirs = @books.filter(book => book.trio.coordinator.person.id == person.id)
     expect json.decode<List<Closing>>(person.client.get("/closing").json_at("items"))
       == theirs.filter_map(book => book.model.closing(book.trio.coordinator.notebook_id))
+
+    listed = scene.admin().get("/accounts/{person.id}/notebooks").json_at("items")
+    expect json.decode_strict<List<Listed>>(listed)
+        .map(item => (item.id, item.ended_at is not none))
+      == theirs.map(book => (book.trio.coordinator.notebook_id, book.model.has_ended))
   }
 
   existing = @books.flat_map(book => book.model.sees(none)).sorted_by(entry => entry.id)
