@@ -81,6 +81,7 @@ Callers send a bearer token. Below, `…` is `/notebooks/:id`, which is 404 to a
 | `POST /accounts` | admin | `{name, role}`: `young_person`, `mentor` or `coordinator` |
 | `POST /accounts/:id/token` | admin | Returns a new token, and ends the last one |
 | `GET /accounts` | admin, coordinators | Lists everyone |
+| `GET /accounts/:id/notebooks` | admin | Lists the notebooks that a coordinator oversees, by id, as `{id, ended_at}`. It's 404 for anyone else's id |
 | `GET /me`, `GET /notebooks` | anyone signed in | Their own account, and their notebooks |
 | `POST /notebooks` | coordinators | `{mentor_id, young_person_id}` starts a match |
 | `PUT …/coordinator` | admin | `{coordinator_id}` hands the notebook over |
@@ -189,7 +190,8 @@ the young person. Each item of `/closing` has:
   with carrying, handovers, previews and lapses, are compared with a plain model (src/histories.tests).
 - That a reply's quote is loaded from its parent's opening, on whichever page that is, for everyone
   who can still read that entry and for nobody else (src/reading.tests, and that model).
-- The worklist and its counts, against that model too, and that a notice lasts NOTICE_SECONDS.
+- The worklist, its counts and the admin's lists of notebooks, against that model too,
+  and that a notice lasts NOTICE_SECONDS.
 - That no whole reply tells a new mentor of the earlier notebook, or a participant of a hold or of
   what the other removed, or a young person of a notice or a lapse (src/privacy.tests).
 - That destroyed words are in no table or view that the database role can read (src/cleanup.tests).

@@ -183,7 +183,7 @@ pub fn closing_notebooks(coordinator: ReadingCoordinator) -> sql.Rows<Notebook> 
     """)
 }
 
-// For a handover. The admin has no way to a notebook's entries.
+// For a handover, and to find those that need one. The admin has no way to a notebook's entries.
 pub fn all_notebooks(_: Admin) -> sql.Writable<Notebook, sql.Everyone> { Notebook.rows() }
 
 pub data InNotebook { notebook_id: Int }

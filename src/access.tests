@@ -53,6 +53,9 @@ fn set_up(name: Str) -> Customer {
   spare = scene.matched(first.coordinator.person, leaver, first.young.person)
   _ = spare.mentor.note("{name}'s spare note")
 
+  overseen = "/accounts/{first.coordinator.person.id}/notebooks?limit=1"
+  _ = scene.admin().get("{overseen}&after={scene.admin().get(overseen).text_at("next")}")
+
   // A match for the test to try /end, /notice and /lapse on.
   ended = scene.matched(first.coordinator.person, first.mentor.person, first.young.person)
   ended.mentor.end_match()
@@ -70,6 +73,7 @@ fn set_up(name: Str) -> Customer {
     staff_only: [
       "POST /accounts",
       "POST /accounts/:id/token",
+      "GET /accounts/:id/notebooks",
       "PUT /notebooks/:notebook_id/coordinator",
     ],
     refused: [

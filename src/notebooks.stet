@@ -13,6 +13,7 @@ import ./retention { Viewer }
 pub fn add_routes(edit router: http.Router<User>) {
   router.change("POST /notebooks", start_match)
   router.read("GET /notebooks", list_notebooks)
+  router.query("GET /accounts/:id/notebooks", list_overseen)
   router.query("GET /notebooks/:notebook_id", show_notebook)
   router.query("GET /notebooks/:notebook_id/people", list_people)
   router.change("POST /notebooks/:notebook_id/end", end_match)
@@ -35,8 +36,12 @@ fn start_match(coordinator: Coordinator, edit tx: Tx, new: NewMatch) -> Created<
 }
 
 fn check_role(edit tx: Tx, caller: SignedIn<User>, field: Str, id: Int, role: Role) {
-  found = tx.find<Account>(access.directory(caller).where("role = {role}"), id)
+  found = find_with_role(edit tx, caller, id, role)
   _ = error.check_field(field, found, "has to be an account with that role")
+}
+
+fn find_with_role(edit tx: Tx, caller: SignedIn<User>, id: Int, role: Role) -> Account? {
+  tx.find<Account>(access.directory(caller).where("role = {role}"), id)
 }
 
 data Notice { given_by: Int, due_at: Moment, lapsed_by: Int?, lapsed_at: Moment? }
@@ -89,6 +94,16 @@ fn list_notebooks(caller: SignedIn<User>, paging: owned.Wanted<100>) -> Page<Sho
   })
 
   Page { items, next: page.next }
+}
+
+data Overseen is Row { id: Int, ended_at: Moment? }
+Overseen is Json { writes_null = true }
+
+// Tells the admin which notebooks to hand over when a coordinator leaves, and nothing of their
+// people.
+fn list_overseen(admin: Admin, edit tx: Tx, id: Int, paging: owned.Wanted<100>) -> Page<Overseen> {
+  _ = error.found(find_with_role(edit tx, http.caller_of_staff(admin), id, :coordinator))
+  tx.page<Overseen>(access.all_notebooks(admin).where("coordinator_id = {id}"), "id", paging.page())
 }
 
 fn show_notebook(reader: Reader, edit _tx: Tx) -> Shown { shown_to(reader.viewer, reader.notebook) }
