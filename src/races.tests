@@ -4,6 +4,7 @@ import json
 import keys
 import sql
 import tasks
+import server/db
 import server/scenarios { Call, Reply, set_peer, wait }
 import server/test_db
 import ./scene { Person, Seat }
@@ -372,4 +373,59 @@ fn write_until_refused(seat: Seat, as_coordinator: Bool) -> Moment {
   }
 
   last_saved else panic("each stream's first write comes before the replacement")
+}
+
+// ## A notebook that's stuck
+
+// Runs `meanwhile` while another program holds the notebook's row locked.
+fn while_locked<R: Owned>(seat: Seat, meanwhile: fn() -> R) -> R {
+  var outsider = test_db.of_scene()
+  outsider.idle_transaction_timeout = none
+  with db.Pool = db.new_pool(), db.Db = outsider {
+    db.transaction_no_retry(tx => {
+      _ = tx.one<Int>("select id from notebook where id = {seat.notebook_id} for update")
+      meanwhile()
+    })
+  }
+}
+
+// Sends several times as many copies as there are connections, and a second later runs `meanwhile`.
+// Each copy has to be refused, but only after its full wait.
+fn flood(call: Call, meanwhile: concurrent fn()) {
+  started = Clock.now()
+  (ends, _) = tasks.all(
+    () => tasks.map_index(60, _ => (call.send().status(), Clock.now() - started >= 5s)),
+    () => {
+      wait(1s)
+      meanwhile()
+      expect Clock.now() - started < 11s
+    },
+  )
+
+  expect Set.of(ends).keys() == [(503, true)]
+}
+
+// This finds each route by itself. A carry is stuck on the notebook that it carries from.
+test "whichever write is stuck on a notebook, it gives up unsaved, and others are served" {
+  set_time_limit(5m)
+  scene.with_server(() => {
+    other = scene.new_trio("other")
+    for (method, pattern) in scenarios.served_routes() {
+      if method == "GET" or not pattern.contains(":notebook_id") or pattern.ends_with("/preview") {
+        continue
+      }
+
+      trio = scene.new_trio()
+      call = if pattern.ends_with("/coordinator") {
+        trio.coordinator.handover_to(other.coordinator.person)
+      } else {
+        write_to("{method} {pattern}", trio.coordinator, trio.mentor, trio.young).1
+      }
+
+      before = test_db.rows(every_row)
+      while_locked(trio.young, () => flood(call, () => { expect other.young.sees() == [] }))
+      expect test_db.rows(every_row) == before
+      expect call.send().status() is 201 | 204
+    }
+  })
 }
