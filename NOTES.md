@@ -84,6 +84,8 @@ None.
   order, oldest first, whatever order they were named in.
 - An entry or a hold's reason has up to 10,000 characters. Each person may write 5,000 entries in a
   notebook, counting carried goals and those since removed.
+- One person's writes take turns even across notebooks. So a write of theirs that's waiting for a
+  stuck notebook can delay their others, and the replacement of their token, until it gives up.
 - A write that had an idempotency key leaves a hash of its request for at least a day, even if its
   words are destroyed.
 - Once the admin has a person's new token, nothing more is saved with their old one. The replacement

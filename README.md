@@ -107,6 +107,11 @@ A list is `{items, next}`, and takes `?limit=` (up to 100) and `?after=` (the la
 An error is `{error}`, with a `code` on a 409. A write that's retried with the same
 `idempotency-key` header is done once, apart from making a token.
 
+Writes to a notebook take turns. **A write gives up with 503 once it has waited 5 seconds for its
+turn,** and never sooner. It then saves nothing, and can be sent again under the same key. It may
+wait that long at each step: behind the sender's other writes, for the notebook, and for the earlier
+notebook of a carry. Reads don't wait for a turn.
+
 Each whole entry has a `quote`. For a reply, that's the first 80 characters of the entry that it
 answers, and then "…" if there are more. It's null for a goal or a note, and for a reply to an entry
 that the reader is shown only as a placeholder.
@@ -197,6 +202,8 @@ the young person. Each item of `/closing` has:
 - That destroyed words are in no table or view that the database role can read (src/cleanup.tests).
 - Sign-in, and each route's answer to each kind of caller (src/access.tests).
 - The locks, and that a replaced token saves nothing more (src/races.tests). Retries and crashes.
+- That a stuck notebook doesn't stall the others (src/races.tests), and the limit of 5 seconds
+  (test/stuck_notebook.py).
 - That a backup and a restore, by the commands above, end every token (test/restore.py).
 - Size: slow/full_notebook.sh runs a notebook of 10,000 entries of 10,000 characters, with and without
   a lapse, whose slowest request takes about 1 s. With words that don't compress, that was 5 s when

@@ -11,6 +11,7 @@ import server/http { SignedIn, Staff }
 import server/tables
 import server/verbs
 import ./retention { Hold, Outline, Party, Viewer }
+import ./turns
 
 // ## Accounts
 
@@ -227,9 +228,12 @@ pub check Writer { pub readonly reader: Reader }
 fn lock(edit tx: Tx, caller: SignedIn<User>, notebook_id: Int) -> Writer {
   claim if succeeds { result.reader.is_seat_of(caller) }
 
-  lock_token(edit tx, caller)
   id = caller.id.account_id
-  found = tx.one<Notebook>("select * from {notebooks_with(id)} where id = {notebook_id} for update")
+  found = turns.wait_for(edit tx, same => {
+    lock_token(edit same, caller)
+    same.one<Notebook>("select * from {notebooks_with(id)} where id = {notebook_id} for update")
+  })
+
   Writer { reader: reader_of(found, id) }
 }
 
@@ -288,7 +292,10 @@ pub fn earlier_match(edit tx: Tx, person: Participant, notebook_id: Int) -> Read
     fail error.conflict("The earlier match hasn't ended.", code: "match_active")
   }
 
-  reader_of(tx.find_for_update<Notebook>(rows, notebook_id), person.id)
+  reader_of(
+    turns.wait_for(edit tx, same => same.find_for_update<Notebook>(rows, notebook_id)),
+    person.id,
+  )
 }
 
 // A Reader who is the notebook's coordinator.

@@ -8,6 +8,7 @@ import system
 import server/config
 import server/db { Db, Tx }
 import server/http
+import server/slots
 import ./access { Notebook, Reader, Role, User }
 import ./accounts
 import ./carrying
@@ -18,6 +19,7 @@ import ./keeping
 import ./notebooks
 import ./privacy
 import ./reading
+import ./turns
 import ./why
 import ./worklist
 import ./writing
@@ -61,18 +63,21 @@ pub fn main() {
   var opened = db.open_from_settings(db.all_read_committed())
   opened.migrate<database.Migrations>()
 
-  cores.each(config.core_count(port), _ => {
-    with Db = opened, settings.Given = settings.give(notice_period) {
-      http.serve(
-        host,
-        port,
-        http_config,
-        request => access.sign_in(request, admin_token),
-        http.json_errors,
-        add_routes,
-      )
-    }
-  })
+  with slots.Slots = slots.SlotTable.new() {
+    cores.each(config.core_count(port), _ => {
+      with Db = opened, settings.Given = settings.give(notice_period) {
+        http.serve(
+          host,
+          port,
+          http_config,
+          request => access.sign_in(request, admin_token),
+          http.json_errors,
+          add_routes,
+          order: turns.Queued { max_body: http_config.max_body },
+        )
+      }
+    })
+  }
 }
 
 // ## Rules that are proved of every route, including any that's added later

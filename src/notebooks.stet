@@ -9,6 +9,7 @@ import server/verbs { Verbs }
 import ./access { Admin, Coordinator, Notebook, Reader, Role, User, Writer }
 import ./accounts { Account, Added }
 import ./retention { Viewer }
+import ./turns
 
 pub fn add_routes(edit router: http.Router<User>) {
   router.change("POST /notebooks", start_match)
@@ -129,10 +130,14 @@ fn hand_over(admin: Admin, edit tx: Tx, notebook_id: Int, new: NewCoordinator) {
     new.coordinator_id,
     :coordinator,
   )
-  tx.must_change("""
-    update {access.all_notebooks(admin)} set coordinator_id = {new.coordinator_id}
-    where id = {notebook_id}
-    """)
+
+  notebooks = access.all_notebooks(admin)
+  _ = error.found(
+    turns.wait_for(edit tx, same => same.find_for_update<Notebook>(notebooks, notebook_id))
+  )
+  tx.execute(
+    "update {notebooks} set coordinator_id = {new.coordinator_id} where id = {notebook_id}"
+  )
 }
 
 data HandoverRow is Row {

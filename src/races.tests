@@ -15,7 +15,7 @@ with keys.Keys, KeyChecks = scene.test_keys()
 const round_trip = 10ms
 
 // No request makes this many round trips, so the first and the last head starts don't overlap.
-const longest_head_start = 14
+const longest_head_start = 18
 
 // `first` starts that many round trips early, or late if it's negative.
 fn overlap<A: Owned, B: Owned>(
@@ -427,5 +427,47 @@ test "whichever write is stuck on a notebook, it gives up unsaved, and others ar
       expect test_db.rows(every_row) == before
       expect call.send().status() is 201 | 204
     }
+  })
+}
+
+test "a stuck notebook can be read and previewed, and a stranger can't tell that it's stuck" {
+  scene.with_match((_, mo, yara) => {
+    stranger = Seat { ..copy mo, person: scene.add_person("nia", "mentor") }
+    (_, call) = request(mo, "POST", mo.path("/end"))
+    while_locked(mo, () => flood(call, () => {
+      started = Clock.now()
+      expect mo.sees() == [] and mo.try_preview([]).status() == 200
+      expect stranger.try_write("note", "hi").status() == 404
+      expect Clock.now() - started < 1s
+    }))
+
+    expect yara.get("").json_at("ended_at") == "null"
+  })
+}
+
+test "a write whose body is slow to arrive doesn't hold up its sender's next" {
+  scene.with_match((_, mo, _) => {
+    var slow = request(mo, "POST", mo.path("/entries"), `{"kind":"note","text":"slow"}`).1
+    slow.send_duration = 20s
+    (status, _) = tasks.all(
+      () => slow.send().status(),
+      () => {
+        wait(10s)
+        mo.note("quick")
+      },
+    )
+
+    expect (status, mo.sees()) == (201, ["quick", "slow"])
+  })
+}
+
+test "only a write's wait for its locks is limited, and not its work" {
+  scene.with_match((_, mo, _) => {
+    scene.execute("""
+      alter table entry add column time_limit text default current_setting('statement_timeout')
+      """)
+    _ = mo.note("met")
+    expect test_db.rows("select time_limit from entry")
+      == test_db.rows("select current_setting('statement_timeout')")
   })
 }

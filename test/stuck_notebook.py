@@ -5,7 +5,7 @@ import contextlib
 import subprocess
 import time
 
-from service import new_match, note, psql, send, serving
+from service import Person, call, new_match, note, psql, send, serving
 
 threads = concurrent.futures.ThreadPoolExecutor(300)
 
@@ -64,7 +64,24 @@ def check_short_lock():
     assert sorted(yara.sees(notebook)) == sorted(text for _, text in writes)
 
 
+def check_own_people():
+    """A stuck write holds its sender's token, but not for long enough to fail what waits for that."""
+    notebook, cleo, mo, yara = new_match()
+    pair = {"mentor_id": mo.id, "young_person_id": Person("Zed", "young_person").id}
+    other = f"/notebooks/{call(cleo.token, 'POST', '/notebooks', pair, 201)['id']}"
+    with locked(notebook):
+        first = threads.submit(send, cleo.token, "POST", f"{notebook}/end")
+        time.sleep(0.2)
+        writes = start_writes(notebook, [mo, yara], 1)
+        time.sleep(1)
+        replacement = threads.submit(yara.replace_token)
+        assert write(other, mo, "elsewhere")[0] == 201
+        replacement.result()
+        assert [result.result()[0] for result in [first, *writes.values()]] == [503] * 3
+
+
 with serving():
     check_short_lock()
     check_long_lock(each=15)
     check_long_lock(each=150)
+    check_own_people()
