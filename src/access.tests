@@ -156,6 +156,20 @@ test "no request breaks one of the database's rules, or gets a 500" (seed: reque
   request_search.run(with_server, seed, set_up, requests: 200)
 }
 
+test "no route answers a body that's too large with a 500" {
+  scene.with_match((cleo, mo, yara) => {
+    too_large = " ".repeat(300_000)
+    for (method, pattern) in scenarios.served_routes().filter(((verb, _)) => verb != "GET") {
+      for path in scenarios.fill_in_path(pattern, ["1"]) {
+        callers = [scene.admin()] + [cleo, mo, yara].map(seat => copy seat.person.client)
+        statuses = callers.map(client => client.call(method, path, too_large).status())
+        expect (path, statuses.filter(status => status is not 403 | 404 | 413)) == (path, [])
+        expect statuses.has(413)
+      }
+    }
+  })
+}
+
 test "after a handover, no route shows the notebook to its last coordinator" {
   scene.with_match((cleo, mo, _) => {
     _ = cleo.hold(mo.note("met"))
