@@ -156,7 +156,7 @@ test "no request breaks one of the database's rules, or gets a 500" (seed: reque
   request_search.run(with_server, seed, set_up, requests: 200)
 }
 
-test "no route answers a body that's too large with a 500" {
+test "every route refuses a body that's too large, and never with a 500" {
   scene.with_match((cleo, mo, yara) => {
     too_large = " ".repeat(300_000)
     for (method, pattern) in scenarios.served_routes().filter(((verb, _)) => verb != "GET") {

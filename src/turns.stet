@@ -36,19 +36,21 @@ pub Queued is http.Order<User> {
   fn answer(self, edit arrived: http.Arrived<User>, steps: http.OrderSteps<User>) -> http.Response {
     arrived.require_path()
     route = arrived.require_route()
-    queue = queue_of(edit arrived, route) else return arrived.run(steps, route)
+    if not route.writes { return arrived.run(steps, route) }
+    arrived.require_caller()
 
-    // A body that's slow to arrive mustn't hold up the queue. If it's refused, `run` says so.
-    arrived.read_body(steps, @max_body) catch _ {}
+    // A body that's slow to arrive mustn't hold up the queue. And if a large one is left unread,
+    // the library admits its caller in a transaction that can't lock.
+    arrived.read_body(steps, @max_body)
+
+    notebook_id = notebook_in(arrived.values(route)) else return arrived.run(steps, route)
+    caller = arrived.caller() else return arrived.run(steps, route)
+    queue = "{caller.account_id} at {notebook_id}"
     slots.run_when_free(queue, () => 1, patience, () => arrived.run(steps, route))
       else fail gave_up()
   }
 }
 
-fn queue_of(edit arrived: http.Arrived<User>, route: http.Match) -> Text? {
-  if not route.writes { return none }
-  values = arrived.values(route)
-  notebook_id = try values.first_where(((name, _)) => name == "notebook_id")?.1.to_int()
-  caller = try arrived.caller()
-  "{caller.account_id} at {notebook_id}"
+fn notebook_in(path: [(Str, Str)]) -> Int? {
+  path.first_where(((name, _)) => name == "notebook_id")?.1.to_int()
 }
