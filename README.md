@@ -204,7 +204,8 @@ the young person. Each item of `/closing` has:
 - The locks, and that a replaced token saves nothing more (src/races.tests). Retries and crashes.
 - That a stuck notebook doesn't stall the others (src/races.tests), and the limit of 5 seconds
   (test/stuck_notebook.py).
-- That a backup and a restore, by the commands above, end every token (test/restore.py).
+- That a backup and a restore, by the commands above, end every token (test/restore.py), also if
+  an earlier build made the backup (slow/older_backup.sh).
 - Size: slow/full_notebook.sh runs a notebook of 10,000 entries of 10,000 characters, with and without
   a lapse, whose slowest request takes about 1 s. With words that don't compress, that was 5 s when
   measured by hand. The scripts in test/ do the same with 2,000 entries. By hand, a worklist of 100

@@ -15,7 +15,8 @@ def follow(heading):
     subprocess.run(["sh", "-ec", commands], env=env, check=True)
 
 
-with serving():
+# slow/older_backup.sh has an earlier build make the backup.
+with serving(os.environ.get("EARLIER_PROGRAM", os.environ["PROGRAM"])):
     notebook, cleo, mo, yara = new_match()
     call(yara.token, "POST", f"{notebook}/entries", note("before"), 201)
     follow("Backing up")
@@ -23,7 +24,7 @@ with serving():
     stolen = yara.token
     yara.replace_token()
 
-# A restart ends no token.
+# Neither a restart nor an upgrade ends a token.
 tokens = [cleo.token, mo.token, yara.token]
 with serving():
     for token in tokens:
