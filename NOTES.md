@@ -33,8 +33,8 @@ None.
 
 - A coordinator acts only on the notebooks that they oversee. They can read all that still exists
   there, even after the match.
-- A handover that's refused, or that names the current coordinator, records nothing. A coordinator who
-  has been replaced can't see the record, and nor can the admin.
+- A handover that's refused, or that names the current coordinator, records nothing. A coordinator
+  who has been replaced can't see the record, and nor can the admin.
 - Both people keep a new entry, whoever wrote it. Nobody can edit one, and a removal can't be
   undone.
 - Removing an entry doesn't remove the replies to it. Nobody can reply to an entry that they've

@@ -195,8 +195,8 @@ the young person. Each item of `/closing` has:
   with carrying, handovers, previews and lapses, are compared with a plain model (src/histories.tests).
 - That a reply's quote is loaded from its parent's opening, on whichever page that is, for everyone
   who can still read that entry and for nobody else (src/reading.tests, and that model).
-- The worklist, its counts and the admin's lists of notebooks, against that model too,
-  and that a notice lasts NOTICE_SECONDS.
+- The worklist, its counts and the admin's lists of notebooks, against that model too, and that a
+  notice lasts NOTICE_SECONDS.
 - That no whole reply tells a new mentor of the earlier notebook, or a participant of a hold or of
   what the other removed, or a young person of a notice or a lapse (src/privacy.tests).
 - That destroyed words are in no table or view that the database role can read (src/cleanup.tests).

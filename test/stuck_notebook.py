@@ -12,9 +12,10 @@ threads = concurrent.futures.ThreadPoolExecutor(300)
 
 @contextlib.contextmanager
 def locked(notebook):
-    with subprocess.Popen(psql(), stdin=subprocess.PIPE, stdout=subprocess.PIPE, text=True) as session:
-        id = notebook.split("/")[-1]
-        print(f"begin; select id from notebook where id = {id} for update;", file=session.stdin, flush=True)
+    id, pipe = notebook.split("/")[-1], subprocess.PIPE
+    with subprocess.Popen(psql(), stdin=pipe, stdout=pipe, text=True) as session:
+        session.stdin.write(f"begin; select id from notebook where id = {id} for update;\n")
+        session.stdin.flush()
         assert session.stdout.readline().strip() == id
         yield
 
@@ -65,7 +66,7 @@ def check_short_lock():
 
 
 def check_own_people():
-    """A stuck write holds its sender's token, but not for long enough to fail what waits for that."""
+    """A stuck write holds its sender's token, but too briefly to fail what waits for that."""
     notebook, cleo, mo, yara = new_match()
     pair = {"mentor_id": mo.id, "young_person_id": Person("Zed", "young_person").id}
     other = f"/notebooks/{call(cleo.token, 'POST', '/notebooks', pair, 201)['id']}"
