@@ -6,7 +6,7 @@ import server/scenarios { Reply, TestClient }
 import server/test_db
 import ./database
 import ./main
-import ./scene
+import ./scene { TableRow }
 
 with scenarios
 with keys.Keys, KeyChecks = scene.test_keys()
@@ -18,7 +18,7 @@ const distinct_ids: Sql = """
     setval('entry_id_seq', 3000000000), setval('hold_id_seq', 4000000000)
   """
 
-fn with_server(play: fn()) {
+fn with_distinct_ids(play: fn()) {
   test_db.run(main.main, database.Migrations.steps, inserts: [distinct_ids], play)
 }
 
@@ -99,7 +99,7 @@ fn set_up(name: Str) -> Customer {
 // This finds each route by itself, including any that's added later.
 test "each route keeps notebooks apart" {
   set_time_limit(5m)
-  access_test.run(with_server, set_up, read_rows: test_db.rows, [
+  access_test.run(with_distinct_ids, set_up, read_rows: test_db.rows, [
     // Any coordinator may list people, and match any two.
     :shared_reply("GET /accounts"),
     :shared_input("POST /notebooks", "mentor_id"),
@@ -138,22 +138,33 @@ test "of every kind of caller, only the two write, and only the young person car
   })
 }
 
-// A request that's accepted adds one entry. No request alters a row, or shows any words.
+// A request that's accepted adds one entry, and counts it in its notebook's row. No request alters
+// any other row, or shows any words.
 fn expect_only_adds(status: Int, send: fn() -> Reply) {
-  every_row: Sql = "select entry::text from entry union all select hold::text from hold"
-  before = test_db.rows(every_row)
+  before = scene.every_row()
   reply = send()
-  after = test_db.rows(every_row)
+  after = scene.every_row()
 
   expect reply.status() == status
-  expect after.size == before.size + if status == 201 { 1 } else { 0 }
-  expect before.all(row => after.has(row))
+  if status == 201 {
+    expect after.size == before.size + 1
+    expect tables_that_gained(before, after) == ["entry", "notebook"]
+    expect tables_that_gained(after, before) == ["notebook"]
+  } else {
+    expect after == before
+  }
+
   expect not ["swim", "earlier note", "a safety worry"].any(words => reply.contains(words))
+}
+
+// The table of each row that's in `later` and not in `earlier`.
+fn tables_that_gained(earlier: [TableRow], later: [TableRow]) -> List<Text> {
+  later.filter(row => not earlier.has(row)).map(row => copy row.table)
 }
 
 test "no request breaks one of the database's rules, or gets a 500" (seed: request_search.Seed) {
   set_time_limit(5m)
-  request_search.run(with_server, seed, set_up, requests: 200)
+  request_search.run(with_distinct_ids, seed, set_up, requests: 200)
 }
 
 test "every route refuses a body that's too large, and never with a 500" {
@@ -173,7 +184,7 @@ test "every route refuses a body that's too large, and never with a 500" {
 test "after a handover, no route shows the notebook to its last coordinator" {
   scene.with_match((cleo, mo, _) => {
     _ = cleo.hold(mo.note("met"))
-    expect cleo.handover_to(scene.add_person("dev", "coordinator")).send().status() == 204
+    cleo.hand_to(scene.add_person("dev", "coordinator"))
 
     routes = scenarios.served_routes().filter(((_, pattern)) => pattern.contains(":notebook_id"))
     expect routes.size >= 14

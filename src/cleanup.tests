@@ -50,9 +50,7 @@ test "however an entry is destroyed, nothing that the role can read has its word
   (ending, leaves_placeholder) = (each(Ending.all), each(false, true))
   with_match((cleo, mo, yara) => {
     // Postgres lists repeated values apart from the others. A key has a write stored for a retry.
-    var with_key = copy yara
-    with_key.person.client = yara.person.client.with_header("idempotency-key", "first")
-    goal = with_key.goal("secret number 1")
+    goal = yara.with_key("first").goal("secret number 1")
     secrets = [goal, mo.note("secret number 1"), mo.reply(goal, "secret number 2")]
     kept: List<Int> = if leaves_placeholder { [yara.reply(goal, "kept")] } else { [] }
     hold = if ending == :release { some(cleo.hold(none)) } else { none }

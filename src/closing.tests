@@ -10,20 +10,15 @@ import ./scene { Seat, Six, all_six, outcome, stored, write_six }
 with scenarios
 with keys.Keys, KeyChecks = scene.test_keys()
 
-// A new match, on a server whose notices last two seconds.
-fn with_match(play: fn(Seat, Seat, Seat)) {
-  test_db.run(main.main, database.Migrations.steps, settings: ["NOTICE_SECONDS=2"], () => {
-    trio = scene.new_trio()
-    play(trio.coordinator, trio.mentor, trio.young)
-  })
-}
+// Runs a scene on a new match, on a server whose notices last two seconds.
+fn with_short_notice(play: fn(Seat, Seat, Seat)) { scene.with_match(["NOTICE_SECONDS=2"], play) }
 
 fn time_at(seat: Seat, field: Str) -> Moment { json.decode<Moment>(seat.get("").json_at(field)) }
 
 // ## Notices
 
 test "a notice is for an ended match whose mentor hasn't chosen" {
-  with_match((cleo, mo, _) => {
+  with_short_notice((cleo, mo, _) => {
     expect outcome(cleo.post("/notice")) == "match_active"
     cleo.end_match()
     expect mo.get("").json_at("notice") == "null"
@@ -34,7 +29,7 @@ test "a notice is for an ended match whose mentor hasn't chosen" {
 }
 
 test "a notice is shown and listed to all but the young person, and a second changes nothing" {
-  with_match((cleo, mo, yara) => {
+  with_short_notice((cleo, mo, yara) => {
     cleo.end_match()
     cleo.give_notice()
     due_at = cleo.get("").json_at("notice.due_at")
@@ -56,7 +51,7 @@ test "a notice lasts NOTICE_SECONDS, or 14 days" {
     ("NOTICE_SECONDS=1", 1s),
     ("NOTICE_SECONDS=31536000", 24h * 365),
   )
-  test_db.run(main.main, database.Migrations.steps, settings: [setting], () => {
+  scene.with_settings([setting], () => {
     cleo = scene.new_trio().coordinator
     cleo.end_match()
     wait(1m)
@@ -79,7 +74,7 @@ test "any other NOTICE_SECONDS stops the server before it reaches the database" 
 // ## Lapses
 
 test "a lapse is refused until the match has ended and the whole notice has run" {
-  with_match((cleo, mo, yara) => {
+  with_short_notice((cleo, mo, yara) => {
     _ = write_six(mo, yara)
     expect outcome(cleo.post("/lapse")) == "match_active"
     cleo.end_match()
@@ -104,7 +99,7 @@ test "a lapse is refused until the match has ended and the whole notice has run"
 }
 
 test "only the notebook's coordinator gives notice or makes a choice lapse" {
-  with_match((cleo, mo, yara) => {
+  with_short_notice((cleo, mo, yara) => {
     cleo.make_overdue()
     dev = Seat { ..copy cleo, person: scene.add_person("dev", "coordinator") }
     for path in ["/notice", "/lapse"] {
@@ -117,7 +112,7 @@ test "only the notebook's coordinator gives notice or makes a choice lapse" {
 }
 
 test "a lapse spares what the young person keeps, and what's held" {
-  with_match((cleo, mo, yara) => {
+  with_short_notice((cleo, mo, yara) => {
     Six { r2, n, g2, .. } = write_six(mo, yara)
     cleo.end_match()
     yara.keep([r2])
@@ -138,7 +133,7 @@ test "a lapse spares what the young person keeps, and what's held" {
 }
 
 test "nothing lapses by itself, and a mentor's choice stands whenever it's made" {
-  with_match((cleo, mo, yara) => {
+  with_short_notice((cleo, mo, yara) => {
     note = write_six(mo, yara).n
     cleo.end_match()
     if each(none, some(0s), some(1m)) is some(delay) {
@@ -153,13 +148,13 @@ test "nothing lapses by itself, and a mentor's choice stands whenever it's made"
 }
 
 test "a notice outlasts a handover and a new setting, and its lapse leaves the young person be" {
-  with_match((cleo, mo, yara) => {
+  with_short_notice((cleo, mo, yara) => {
     goal = write_six(mo, yara).g1
     cleo.end_match()
     cleo.give_notice()
     due_at = time_at(cleo, "notice.due_at")
     dev = Seat { ..copy cleo, person: scene.add_person("dev", "coordinator") }
-    expect cleo.handover_to(dev.person).send().status() == 204
+    cleo.hand_to(dev.person)
     scenarios.start(["NOTICE_SECONDS=3600"])
     dev.give_notice()
     expect time_at(dev, "notice.due_at") == due_at
@@ -183,7 +178,7 @@ test "a notice outlasts a handover and a new setting, and its lapse leaves the y
 
 test "a lapse is saved whole or not at all, whatever fails" {
   set_time_limit(2m)
-  with_match((cleo, mo, yara) => {
+  with_short_notice((cleo, mo, yara) => {
     (hers, _) = (mo.note("hers"), mo.note("his"))
     cleo.make_overdue()
     yara.keep([hers])

@@ -72,8 +72,7 @@ test "a placeholder is shown for a reply that's on a later page" {
 test "destroyed words are in no table and no log" {
   with_match((_, mo, yara) => {
     since = checkpoint()
-    var retrying = copy mo
-    retrying.person.client = mo.person.client.with_header("idempotency-key", "k")
+    retrying = mo.with_key("k")
     note = retrying.note("a secret")
     expect test_db.read_rows().any(row => row.value.contains("a secret"))
 
@@ -207,8 +206,7 @@ test "a thread is only named by a goal or a note in the person's own view" {
 test "a participant may preview during the match, and no table changes" {
   with_match((cleo, mo, yara) => {
     Six { g1, r1, r2, n, r3, g2 } = write_six(mo, yara)
-    var retrying = copy mo
-    retrying.person.client = mo.person.client.with_header("idempotency-key", "k")
+    retrying = mo.with_key("k")
     before = test_db.read_rows()
     expect json.decode_strict<model.Preview>(retrying.post("/choice/preview", `{"keep":[]}`).body)
       == model.Preview {

@@ -2,7 +2,6 @@
 // point in the course of another, so that every run tries the same overlaps.
 import json
 import keys
-import sql
 import tasks
 import server/db
 import server/scenarios { Call, Reply, set_peer, wait }
@@ -285,10 +284,10 @@ fn write_to(route: Str, cleo: Seat, mo: Seat, yara: Seat) -> (Person, Call) {
   }
 }
 
-const every_row: Sql = """
-  select entry::text from entry union all select hold::text from hold
-  union all select notebook::text from notebook order by 1
-  """
+// Every row but those of accounts, since the replacement itself changes one.
+fn rows_besides_accounts() -> List<scene.TableRow> {
+  scene.every_row().filter(row => row.table != "account")
+}
 
 // This finds each route by itself, including any that's added later.
 test "no route saves a token's write after the admin is told that the token is replaced" {
@@ -304,17 +303,17 @@ test "no route saves a token's write after the admin is told that the token is r
       for head_start in -longest_head_start..=longest_head_start {
         trio = scene.new_trio()
         (person, call) = write_to(route, trio.coordinator, trio.mentor, trio.young)
-        before = test_db.rows(every_row)
+        before = rows_besides_accounts()
         (status, when_replaced) = overlap(
           head_start,
           () => call.send().status(),
           () => {
             _ = scene.sign_in("replaced", person.id)
-            test_db.rows(every_row)
+            rows_besides_accounts()
           },
         )
 
-        after = test_db.rows(every_row)
+        after = rows_besides_accounts()
         effect = if after == before {
           "unsaved"
         } else if after == when_replaced {
@@ -422,9 +421,9 @@ test "whichever write is stuck on a notebook, it gives up unsaved, and others ar
         write_to("{method} {pattern}", trio.coordinator, trio.mentor, trio.young).1
       }
 
-      before = test_db.rows(every_row)
+      before = scene.every_row()
       while_locked(trio.young, () => flood(call, () => { expect other.young.sees() == [] }))
-      expect test_db.rows(every_row) == before
+      expect scene.every_row() == before
       expect call.send().status() is 201 | 204
     }
   })

@@ -15,7 +15,11 @@ pub fn test_keys() -> FakeKeys {
   FakeKeys.with_keys([("DATABASE_URL", "".bytes), ("ADMIN_TOKEN", admin_token.bytes)])
 }
 
-pub fn with_server(scene: fn()) { test_db.run(main.main, database.Migrations.steps, scene) }
+pub fn with_server(scene: fn()) { with_settings([], scene) }
+
+pub fn with_settings(settings: [Str], scene: fn()) {
+  test_db.run(main.main, database.Migrations.steps, settings: settings, scene)
+}
 
 fn with_token(name: Str, token: Str) -> TestClient {
   as_user(name).with_header("authorization", "Bearer {token}")
@@ -52,6 +56,13 @@ pub fn Seat.post(self, rest: Str, body: Str = "") -> Reply {
   @person.client.post(@path(rest), body)
 }
 
+// The same seat, whose requests all have this idempotency key.
+pub fn Seat.with_key(self, key: Str) -> Seat {
+  var seat = copy self
+  seat.person.client = @person.client.with_header("idempotency-key", key)
+  seat
+}
+
 pub fn Seat.end_match(self) { expect @post("/end").status() == 204 }
 
 pub data Trio { coordinator: Seat, mentor: Seat, young: Seat }
@@ -74,8 +85,8 @@ pub fn new_trio(name: Str = "first") -> Trio {
 }
 
 // Runs a scene on a new match, and gives it the coordinator, the mentor and the young person.
-pub fn with_match(scene: fn(Seat, Seat, Seat)) {
-  with_server(() => {
+pub fn with_match(settings: [Str] = [], scene: fn(Seat, Seat, Seat)) {
+  with_settings(settings, () => {
     trio = new_trio()
     scene(trio.coordinator, trio.mentor, trio.young)
   })
@@ -139,6 +150,26 @@ pub fn Seat.remove(self, entry_id: Int) { expect @try_remove(entry_id).status() 
 // The text of each entry in the database, with "-" for a placeholder.
 pub fn stored() -> List<Text> {
   test_db.rows("select text from entry order by id").map(row => row[0] else "-")
+}
+
+// This finds each table by itself, and leaves out only the library's, whose names begin with st_.
+const every_row_query: Sql = """
+  select tablename::text, found.text from pg_tables,
+    xmltable('//row' passing query_to_xml(
+      format('select stored::text from %I stored', tablename), false, false, '')
+      columns text text path 'stored') found
+  where schemaname = 'public' and tablename !~ '^st_'
+  order by 1, 2
+  """
+
+pub data TableRow { table: Text, text: Text }
+
+// `test_db.read_rows` gives much the same, but `test_db.of_scene` can't connect after it.
+pub fn every_row() -> List<TableRow> {
+  test_db.rows(every_row_query).map(row => {
+    [some(table), some(text)] = row else panic("the query gives a table's name and a row")
+    TableRow { table, text }
+  })
 }
 
 pub fn Seat.try_keep(self, ids: [Int]) -> Reply {

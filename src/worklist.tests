@@ -56,7 +56,7 @@ test "a worklist is a coordinator's own, and is paged by id" {
     second = cleo.person.client.get("/closing?after={first.text_at("next")}")
     expect ids(first) == [cleo.notebook_id] and ids(second) == [last.notebook_id]
 
-    expect cleo.handover_to(dev.person).send().status() == 204
+    cleo.hand_to(dev.person)
     expect ids(cleo.worklist()) == [last.notebook_id]
     expect ids(dev.worklist()) == [cleo.notebook_id, dev.notebook_id]
   })

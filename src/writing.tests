@@ -56,8 +56,7 @@ test "an entry is a goal or a note, of 1 to 10,000 characters" {
 
 test "a retried write is saved once, even if a reply is lost" {
   with_match((_, mo, _) => {
-    var retrying = copy mo
-    retrying.person.client = mo.person.client.with_header("idempotency-key", "k")
+    retrying = mo.with_key("k")
     _ = simulate(only: [:lost_reply], () => retrying.try_write("note", "once"))
     _ = retrying.note("once")
     expect mo.sees() == ["once"]
