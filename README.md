@@ -201,8 +201,9 @@ the young person. Each item of `/closing` has:
   what the other removed, or a young person of a notice or a lapse (src/privacy.tests).
 - That destroyed words are in no table or view that the database role can read (src/cleanup.tests).
 - Sign-in, and each route's answer to each kind of caller (src/access.tests).
-- The locks, and that a replaced token saves nothing more (src/races.tests). Retries and crashes.
-- That a stuck notebook doesn't stall the others (src/races.tests), and the limit of 5 seconds
+- The locks (src/races.tests), and that a replaced token saves nothing more (src/sign_in.tests).
+  Retries and crashes.
+- That a stuck notebook doesn't stall the others (src/turns.tests), and the limit of 5 seconds
   (test/stuck_notebook.py).
 - That a backup and a restore, by the commands above, end every token (test/restore.py), also if
   an earlier build made the backup (slow/older_backup.sh).

@@ -28,26 +28,6 @@ test "only the admin hands out tokens, and a new token ends the last one" {
   })
 }
 
-test "a choice that's still being sent is refused once its token has been replaced" {
-  scene.with_match((cleo, mo, yara) => {
-    _ = yara.goal("swim")
-    cleo.end_match()
-    mo.keep([])
-
-    var stolen = yara.person.client.new_request("POST", yara.path("/choice"), `{"keep":[]}`)
-    stolen.send_duration = 2s
-    (status, _) = tasks.all(
-      () => stolen.send().status(),
-      () => {
-        wait(1s)
-        scene.sign_in("yara", yara.person.id)
-      },
-    )
-
-    expect (status, scene.stored()) == (401, ["swim"])
-  })
-}
-
 test "only coordinators and the admin can list people" {
   with_server(() => {
     expect add_person("yara", "young_person").client.get("/accounts").status() == 403

@@ -85,17 +85,3 @@ test "a goal is carried once, even by two requests at once, unless its copy is r
     expect next.young.sees() == ["swim"]
   })
 }
-
-test "a carry that races the goal's removal is done or refused" {
-  with_match((cleo, mo, yara) => {
-    goal = yara.goal("swim")
-    cleo.end_match()
-    mo.keep([])
-    next = rematched(cleo, yara)
-    (status, _) = simulate(only: [], () => {
-      tasks.all(() => next.young.try_carry(yara, [goal]).status(), () => yara.remove(goal))
-    })
-
-    expect (status, stored()) == (201, ["swim"]) or (status, stored()) == (409, [])
-  })
-}

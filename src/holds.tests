@@ -81,28 +81,3 @@ test "a hold belongs to one notebook" {
     expect stored() == []
   })
 }
-
-test "a hold that races the last removal either saves the entry or is told that it's gone" {
-  with_match((cleo, mo, yara) => {
-    note = mo.note("met")
-    yara.remove(note)
-    (status, _) = simulate(only: [], () => {
-      tasks.all(() => cleo.try_hold(note).status(), () => mo.remove(note))
-    })
-
-    expect (status, stored()) == (201, ["met"]) or (status, stored()) == (404, [])
-  })
-}
-
-test "a release that races the last removal leaves nothing behind" {
-  with_match((cleo, mo, yara) => {
-    note = mo.note("met")
-    hold = cleo.hold(note)
-    yara.remove(note)
-    simulate(only: [], () => {
-      _ = tasks.all(() => cleo.release(hold), () => mo.remove(note))
-    })
-
-    expect stored() == []
-  })
-}

@@ -83,29 +83,6 @@ test "destroyed words are in no table and no log" {
   })
 }
 
-test "when both remove an entry at once, it's destroyed" {
-  with_match((_, mo, yara) => {
-    note = mo.note("met")
-    simulate(only: [], () => {
-      _ = tasks.all(() => mo.remove(note), () => yara.remove(note))
-    })
-
-    expect stored() == []
-  })
-}
-
-test "a reply that races the last removal is kept or refused, and never lost" {
-  with_match((_, mo, yara) => {
-    note = mo.note("met")
-    yara.remove(note)
-    (status, _) = simulate(only: [], () => {
-      tasks.all(() => mo.try_reply(note, "and then").status(), () => mo.remove(note))
-    })
-
-    expect (status, stored()) == (201, ["-", "and then"]) or (status, stored()) == (404, [])
-  })
-}
-
 test "when the match ends, each keeps what they chose, and the rest is destroyed" {
   with_match((cleo, mo, yara) => {
     (both, his, hers) = (yara.goal("both"), yara.note("his"), mo.note("hers"))
@@ -218,15 +195,6 @@ test "a participant may preview during the match, and no table changes" {
 
     expect cleo.try_preview([]).status() == 403
     expect test_db.read_rows() == before
-  })
-}
-
-test "when both choose at once, both choices hold" {
-  with_match((cleo, mo, yara) => {
-    (his, hers, _) = (mo.note("his"), mo.note("hers"), mo.note("nobody's"))
-    cleo.end_match()
-    simulate(only: [], () => { _ = tasks.all(() => mo.keep([his]), () => yara.keep([hers])) })
-    expect mo.sees() == ["his"] and yara.sees() == ["hers"] and stored() == ["his", "hers"]
   })
 }
 
