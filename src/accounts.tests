@@ -1,6 +1,5 @@
 import keys
-import tasks
-import server/scenarios { anonymous, wait }
+import server/scenarios { anonymous }
 import ./scene { add_person, admin, with_server }
 
 with scenarios

@@ -1,5 +1,4 @@
 import keys
-import tasks
 import server/scenarios
 import ./scene { stored, with_match }
 

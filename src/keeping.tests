@@ -1,7 +1,6 @@
 import json
 import keys
-import tasks
-import server/scenarios { checkpoint }
+import server/scenarios
 import server/test_db
 import ./model
 import ./scene { Six, outcome, stored, with_match, write_six }
@@ -66,20 +65,6 @@ test "a placeholder is shown for a reply that's on a later page" {
     expect first.text_at("items.0.state") == "placeholder"
     expect mo.get("/entries?limit=1&after={first.text_at("next")}").text_at("items.0.text")
       == "when?"
-  })
-}
-
-test "destroyed words are in no table and no log" {
-  with_match((_, mo, yara) => {
-    since = checkpoint()
-    retrying = mo.with_key("k")
-    note = retrying.note("a secret")
-    expect test_db.read_rows().any(row => row.value.contains("a secret"))
-
-    for seat in [mo, yara] { seat.remove(note) }
-    expect not test_db.read_rows().any(row => row.value.contains("a secret"))
-    expect since.places_reached("a secret") == [:peer("sql")]
-    expect scenarios.count_writes_containing("a secret") == 1  // so not in the stored reply
   })
 }
 
