@@ -1,7 +1,7 @@
 import keys
 import tasks
 import server/scenarios
-import ./scene { Seat, rematched, stored, with_match }
+import ./scene { Seat, outcome, rematched, stored, with_match }
 
 with scenarios
 with keys.Keys, KeyChecks = scene.test_keys()
@@ -54,6 +54,47 @@ test "only the young person carries goals, from their own ended match to an acti
 
     next.mentor.end_match()
     expect next.young.try_carry(yara, [goal]).text_at("code") == "match_ended"
+  })
+}
+
+test "a carry names 1 to 100 goals, which arrive oldest first" {
+  set_time_limit(2m)
+  with_match((cleo, _, yara) => {
+    texts = List.filled_by(101, number => "goal {number}")
+    goals = texts.map(text => yara.goal(text))
+    cleo.end_match()
+    next = rematched(cleo, yara)
+    for count in [0, 101] {
+      refused = next.young.try_carry(yara, goals[..count])
+      expect (refused.status(), refused.text_at("field")) == (400, "goal_ids")
+    }
+
+    expect next.mentor.sees() == []
+
+    expect next.young.try_carry(yara, goals[..100].reversed()).status() == 201
+    page = next.mentor.get("/entries?limit=100")
+    expect List.filled_by(page.int_at("items.size"), at => page.text_at("items.{at}.text"))
+      == texts[..100]
+  })
+}
+
+test "carried goals count against the young person's quota, all or none, even once removed" {
+  with_match((cleo, _, yara) => {
+    (swim, read) = (yara.goal("swim"), yara.goal("read"))
+    cleo.end_match()
+    next = rematched(cleo, yara)
+    scene.execute("""
+      update notebook set written_by_young_person = 4999 where id = {next.young.notebook_id}
+      """)
+
+    expect outcome(next.young.try_carry(yara, [swim, read])) == "over_quota"
+    expect next.mentor.sees() == [] and stored() == ["swim", "read"]
+
+    carried = next.young.try_carry(yara, [swim])
+    expect carried.status() == 201
+    for seat in [next.young, next.mentor] { seat.remove(carried.int_at("items.0.id")) }
+    expect outcome(next.young.try_write("note", "mine")) == "over_quota"
+    expect outcome(next.mentor.try_write("note", "mine")) == "201"
   })
 }
 

@@ -1,3 +1,4 @@
+import json
 import keys
 import server/scenarios
 import ./scene { stored, with_match }
@@ -79,4 +80,30 @@ test "a hold belongs to one notebook" {
     for seat in [mo, yara] { seat.remove(note) }
     expect stored() == []
   })
+}
+
+test "a hold needs a proper reason, and its record keeps that after the entry is destroyed" {
+  with_match((cleo, mo, yara) => {
+    note = yara.note("met")
+    for reason in ["", " \n", "a".repeat(10_001)] {
+      refused = cleo.post("/holds", hold_body(reason, "entry_id", note))
+      expect (refused.status(), refused.text_at("field")) == (400, "reason")
+    }
+
+    // If this field were ignored, the whole notebook would be held.
+    expect cleo.post("/holds", hold_body("a worry", "entry", note)).status() == 400
+    expect cleo.get("/holds").json_at("items") == "[]"
+
+    hold = cleo.post("/holds", hold_body("They wrote: met", "entry_id", note)).int_at("id")
+    for seat in [mo, yara] { seat.remove(note) }
+    cleo.release(hold)
+    expect cleo.sees() == []
+    records = cleo.get("/holds")
+    expect records.text_at("items.0.reason") == "They wrote: met"
+    expect records.int_at("items.0.entry_id") == note
+  })
+}
+
+fn hold_body(reason: Str, id_field: Str, entry_id: Int) -> Text {
+  json.object().put("reason", reason).put(id_field, entry_id).finish()
 }

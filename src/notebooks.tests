@@ -82,6 +82,22 @@ fn with_dan(play: fn(Seat, Seat, Seat, Seat)) {
   })
 }
 
+test "a handover moves the notebook to its new coordinator, in its people and in both lists" {
+  with_dan((cleo, _, yara, dan) => {
+    cleo.hand_to(dan.person)
+    people = yara.get("/people")
+    expect List.filled_by(people.int_at("items.size"), at => people.text_at("items.{at}.name"))
+      == ["Mo", "Yara", "Dan"]
+
+    expect cleo.person.client.get("/notebooks").json_at("items") == "[]"
+    his = dan.person.client.get("/notebooks")
+    expect (his.int_at("items.size"), his.int_at("items.0.id")) == (1, dan.notebook_id)
+
+    missing = Seat { ..copy dan, notebook_id: 999 }
+    expect missing.handover_to(dan.person).send().status() == 404
+  })
+}
+
 test "a notebook's three people see that it was handed over and back, even after the match" {
   with_dan((cleo, mo, yara, dan) => {
     _ = yara.note("met")

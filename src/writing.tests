@@ -63,6 +63,22 @@ test "a retried write is saved once, even if a reply is lost" {
   })
 }
 
+test "a key belongs to one person's one request, whose repeat doesn't bring back a destroyed note" {
+  with_match((cleo, mo, yara) => {
+    (his, hers) = (mo.with_key("k"), yara.with_key("k"))
+    first = hers.note("one")
+    expect scene.outcome(hers.try_write("note", "two")) == "key_reused"
+    other = his.try_write("note", "one")
+    expect other.status() == 201 and other.int_at("id") != first
+
+    for seat in [mo, yara] { seat.remove(first) }
+    again = hers.try_write("note", "one")
+    expect (again.status(), again.int_at("id")) == (201, first)
+    expect cleo.sees() == ["one"]
+    expect cleo.get("/entries").int_at("items.0.id") == other.int_at("id")
+  })
+}
+
 test "each person has a quota of their own, which two writes at once can't pass" {
   with_match((_, mo, yara) => {
     scene.execute("update notebook set written_by_mentor = 4999")
