@@ -44,7 +44,7 @@ test "a notice is shown and listed to all but the young person, and a second cha
   })
 }
 
-// In a scene, NAME= unsets a variable. test/full_notebook.py tries one that's empty.
+// In a scene, NAME= unsets a variable. test/settings.py tries one that's empty.
 test "a notice lasts NOTICE_SECONDS, or 14 days" {
   (setting, length) = each(
     ("NOTICE_SECONDS=", 24h * 14),

@@ -1,3 +1,3 @@
 #!/bin/sh
-# The same notebook, whose mentor never chooses.
+# Runs full_notebook.py's notebook of the longest entries, with a lapse for the mentor's choice.
 exec python3 "$(dirname "$0")/full_notebook.py" --lapse

@@ -5,18 +5,18 @@ import contextlib
 import subprocess
 import time
 
-from service import Person, call, new_match, note, psql, send, serving
+from service import Person, id_of, new_match, note, psql, send, serving, start_match
 
 threads = concurrent.futures.ThreadPoolExecutor(300)
 
 
 @contextlib.contextmanager
 def locked(notebook):
-    id, pipe = notebook.split("/")[-1], subprocess.PIPE
+    id, pipe = id_of(notebook), subprocess.PIPE
     with subprocess.Popen(psql(), stdin=pipe, stdout=pipe, text=True) as session:
         session.stdin.write(f"begin; select id from notebook where id = {id} for update;\n")
         session.stdin.flush()
-        assert session.stdout.readline().strip() == id
+        assert session.stdout.readline().strip() == str(id)
         yield
 
 
@@ -68,8 +68,7 @@ def check_short_lock():
 def check_own_people():
     """A stuck write holds its sender's token, but too briefly to fail what waits for that."""
     notebook, cleo, mo, yara = new_match()
-    pair = {"mentor_id": mo.id, "young_person_id": Person("Zed", "young_person").id}
-    other = f"/notebooks/{call(cleo.token, 'POST', '/notebooks', pair, 201)['id']}"
+    other = start_match(cleo, mo, Person("Zed", "young_person"))
     with locked(notebook):
         first = threads.submit(send, cleo.token, "POST", f"{notebook}/end")
         time.sleep(0.2)
