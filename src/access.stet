@@ -84,19 +84,23 @@ pub fn directory(caller: SignedIn<User>) -> sql.Rows<Accounts> {
   Accounts.whole().shared().read_only()
 }
 
-// Anyone whose role is coordinator, whichever notebooks they oversee.
-pub check Coordinator { pub readonly caller: SignedIn<User> }
+fn check_coordinates(caller: SignedIn<User>) {
+  if caller.role != Int(Role.coordinator) { fail error.forbidden() }
+}
 
-pub Coordinator is verbs.Caller<User> {
+// Anyone whose role is coordinator, whichever notebooks they oversee.
+pub check WritingCoordinator { pub readonly caller: SignedIn<User> }
+
+pub WritingCoordinator is verbs.Caller<User> {
   checks = ["coordinator"]
-  fn admit(take by: SignedIn<User>, _: (), edit tx: Tx) -> Coordinator {
-    if by.role != Int(Role.coordinator) { fail error.forbidden() }
+  fn admit(take by: SignedIn<User>, _: (), edit tx: Tx) -> WritingCoordinator {
+    check_coordinates(by)
     lock_token(edit tx, by)
-    Coordinator { caller: by }
+    WritingCoordinator { caller: by }
   }
 }
 
-pub fn Coordinator.id(self) -> Int { @caller.id.account_id }
+pub fn WritingCoordinator.id(self) -> Int { @caller.id.account_id }
 
 // The same for a route that only reads, and so can't lock their token.
 pub check ReadingCoordinator { pub readonly caller: SignedIn<User> }
@@ -105,7 +109,7 @@ pub ReadingCoordinator is verbs.Caller<User> {
   checks = ["coordinator"]
   may_write = false
   fn admit(take by: SignedIn<User>, _: (), edit _tx: Tx) -> ReadingCoordinator {
-    if by.role != Int(Role.coordinator) { fail error.forbidden() }
+    check_coordinates(by)
     ReadingCoordinator { caller: by }
   }
 }
@@ -170,7 +174,7 @@ pub fn own_notebooks(caller: SignedIn<User>) -> sql.Rows<Notebook> {
   notebooks_with(caller.id.account_id).read_only()
 }
 
-pub fn overseen_notebooks(coordinator: Coordinator) -> sql.Writable<Notebook, sql.Everyone> {
+pub fn overseen_notebooks(coordinator: WritingCoordinator) -> sql.Writable<Notebook, sql.Everyone> {
   Notebook.rows().restrict_to("coordinator_id = {coordinator.id()}")
 }
 
@@ -225,6 +229,8 @@ pub Reader is verbs.Caller<User> {
 // through one, so its changes take turns, and what each has checked is still true when it commits.
 pub check Writer { pub readonly reader: Reader }
 
+pub fn Writer.notebook(self) -> Notebook { @reader.notebook }
+
 fn lock(edit tx: Tx, caller: SignedIn<User>, notebook_id: Int) -> Writer {
   claim if succeeds { result.reader.is_seat_of(caller) }
 
@@ -244,6 +250,13 @@ pub Writer is verbs.Caller<User> {
   }
 }
 
+fn party_of(reader: Reader) -> Party {
+  claim if succeeds { reader.viewer == :participant(result) }
+
+  :participant(party) = reader.viewer else fail error.forbidden()
+  party
+}
+
 // A Reader who is the mentor or the young person.
 pub check ReadingParticipant { pub readonly reader: Reader, pub readonly party: Party }
 
@@ -252,30 +265,29 @@ pub ReadingParticipant is verbs.Caller<User> {
   may_write = false
   fn admit(take by: SignedIn<User>, path: InNotebook, edit tx: Tx) -> ReadingParticipant {
     reader = open(edit tx, by, path.notebook_id)
-    :participant(party) = reader.viewer else fail error.forbidden()
-    ReadingParticipant { reader, party }
+    ReadingParticipant { reader, party: party_of(reader) }
   }
 }
 
 // A Writer who is the mentor or the young person.
-pub check Participant {
+pub check WritingParticipant {
   pub readonly writer: Writer,
   pub readonly party: Party,
   pub readonly id: Int,
 }
 
-pub Participant is verbs.Caller<User> {
+pub WritingParticipant is verbs.Caller<User> {
   checks = ["in_notebook", "participant"]
-  fn admit(take by: SignedIn<User>, path: InNotebook, edit tx: Tx) -> Participant {
+  fn admit(take by: SignedIn<User>, path: InNotebook, edit tx: Tx) -> WritingParticipant {
     writer = lock(edit tx, by, path.notebook_id)
-    :participant(party) = writer.reader.viewer else fail error.forbidden()
-    Participant { writer, party, id: by.id.account_id }
+    WritingParticipant { writer, party: party_of(writer.reader), id: by.id.account_id }
   }
 }
 
-pub fn Participant.notebook(self) -> Notebook { @writer.reader.notebook }
+pub fn WritingParticipant.reader(self) -> Reader { @writer.reader }
+pub fn WritingParticipant.notebook(self) -> Notebook { @writer.notebook() }
 
-pub fn Participant.check_active(self) {
+pub fn WritingParticipant.check_active(self) {
   if @notebook().ended_at is not none {
     fail error.conflict("The match has ended.", code: "match_ended")
   }
@@ -283,7 +295,7 @@ pub fn Participant.check_active(self) {
 
 // Locks the notebook that a young person is carrying goals from, as well as the one they're in. An
 // active notebook is always locked before an ended one, so two of these can't deadlock.
-pub fn earlier_match(edit tx: Tx, person: Participant, notebook_id: Int) -> Reader {
+pub fn earlier_match(edit tx: Tx, person: WritingParticipant, notebook_id: Int) -> Reader {
   if person.party != :young_person { fail error.forbidden() }
   person.check_active()
 
@@ -298,19 +310,27 @@ pub fn earlier_match(edit tx: Tx, person: Participant, notebook_id: Int) -> Read
   )
 }
 
-// A Reader who is the notebook's coordinator.
-pub check Overseer { pub readonly reader: Reader }
+fn check_oversees(reader: Reader) {
+  claim if succeeds { reader.viewer == :coordinator }
 
-pub fn oversee(edit tx: Tx, caller: SignedIn<User>, notebook_id: Int) -> Overseer {
-  reader = open(edit tx, caller, notebook_id)
   if reader.viewer != :coordinator { fail error.forbidden() }
-  Overseer { reader }
 }
 
-pub Overseer is verbs.Caller<User> {
+// A Reader who is the notebook's coordinator.
+pub check ReadingOverseer { pub readonly reader: Reader }
+
+pub fn ReadingOverseer.notebook(self) -> Notebook { @reader.notebook }
+
+pub fn oversee(edit tx: Tx, caller: SignedIn<User>, notebook_id: Int) -> ReadingOverseer {
+  reader = open(edit tx, caller, notebook_id)
+  check_oversees(reader)
+  ReadingOverseer { reader }
+}
+
+pub ReadingOverseer is verbs.Caller<User> {
   checks = ["in_notebook", "oversees"]
   may_write = false
-  fn admit(take by: SignedIn<User>, path: InNotebook, edit tx: Tx) -> Overseer {
+  fn admit(take by: SignedIn<User>, path: InNotebook, edit tx: Tx) -> ReadingOverseer {
     oversee(edit tx, by, path.notebook_id)
   }
 }
@@ -318,17 +338,20 @@ pub Overseer is verbs.Caller<User> {
 // A Writer who is the notebook's coordinator.
 pub check WritingOverseer { pub readonly writer: Writer, pub readonly id: Int }
 
+pub fn WritingOverseer.reader(self) -> Reader { @writer.reader }
+pub fn WritingOverseer.notebook(self) -> Notebook { @writer.notebook() }
+
 pub WritingOverseer is verbs.Caller<User> {
   checks = ["in_notebook", "oversees"]
   fn admit(take by: SignedIn<User>, path: InNotebook, edit tx: Tx) -> WritingOverseer {
     writer = lock(edit tx, by, path.notebook_id)
-    if writer.reader.viewer != :coordinator { fail error.forbidden() }
+    check_oversees(writer.reader)
     WritingOverseer { writer, id: by.id.account_id }
   }
 }
 
 pub fn locked_notebook(writer: Writer) -> sql.Writable<Notebook, sql.Everyone> {
-  Notebook.rows().where("id = {writer.reader.notebook.id}")
+  Notebook.rows().where("id = {writer.notebook().id}")
 }
 
 pub fn people_of(reader: Reader) -> sql.Rows<Accounts> {
@@ -380,7 +403,7 @@ pub fn readable_entries(reader: Reader) -> sql.Rows<Entries> {
 }
 
 pub fn writable_entries(writer: Writer) -> sql.Writable<Entries, sql.Everyone> {
-  entries_in(writer.reader.notebook)
+  entries_in(writer.notebook())
 }
 
 // ## Holds
@@ -396,12 +419,12 @@ fn holds_in(notebook: Notebook) -> sql.Writable<Holds, sql.Everyone> {
   Holds.rows().restrict_to("notebook_id = {notebook.id}")
 }
 
-pub fn readable_holds(overseer: Overseer) -> sql.Rows<Holds> {
-  holds_in(overseer.reader.notebook).read_only()
+pub fn readable_holds(overseer: ReadingOverseer) -> sql.Rows<Holds> {
+  holds_in(overseer.notebook()).read_only()
 }
 
 pub fn writable_holds(overseer: WritingOverseer) -> sql.Writable<Holds, sql.Everyone> {
-  holds_in(overseer.writer.reader.notebook)
+  holds_in(overseer.notebook())
 }
 
 // A participant's removal has to respect these, but mustn't show them. So package.stet says which

@@ -7,7 +7,7 @@ import sql { Row }
 import server/db { Tx }
 import server/http { Created }
 import server/verbs { Verbs }
-import ./access { Participant, Reader, User }
+import ./access { WritingParticipant, Reader, User }
 import ./accounts { Added }
 import ./reading { Kind }
 import ./writing { Draft }
@@ -22,7 +22,7 @@ data Carry is Json { from_notebook_id: Int, goal_ids: GoalIds }
 pub data Original is Row { id: Int, kind: Kind, text: Text }
 data Carried is Json { items: List<Added> }
 
-fn carry_goals(person: Participant, edit tx: Tx, carry: Carry) -> Created<Carried> {
+fn carry_goals(person: WritingParticipant, edit tx: Tx, carry: Carry) -> Created<Carried> {
   // All that reaches the new notebook is the words of goals that the young person named.
   claim before writing.add(_, author, draft) {
     author.party == :young_person and any load_originals returned originals {
@@ -35,7 +35,7 @@ fn carry_goals(person: Participant, edit tx: Tx, carry: Carry) -> Created<Carrie
     else fail error.conflict("You can only carry goals that you keep.", code: "not_yours")
 
   // A copy that they've removed doesn't count, or this would tell them that it still exists.
-  own = access.readable_entries(person.writer.reader)
+  own = access.readable_entries(person.reader())
   ids = carry.goal_ids[..]
   if tx.one<Int>("select id from {own} where carried_from = any({ids}) limit 1") is not none {
     fail error.conflict("One of those goals is already here.", code: "already_carried")

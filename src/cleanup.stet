@@ -9,10 +9,10 @@ pub fn destroy_unclaimed(edit tx: Tx, writer: Writer, thread_id: Int?) {
   // The plan is made from whole threads and all of this notebook's holds, with none left out.
   claim before retention.cleanup(threads, covering) {
     (any load_whole_threads(_, reader, wanted) returned loaded {
-      loaded == threads and wanted == thread_id and reader.notebook == writer.reader.notebook
+      loaded == threads and wanted == thread_id and reader.notebook == writer.notebook()
     })
       and any access.holds_in_force(_, reader) returned in_force {
-        in_force == covering and reader.notebook == writer.reader.notebook
+        in_force == covering and reader.notebook == writer.notebook()
       }
   }
 

@@ -29,7 +29,7 @@ pub fn read_notice_period() -> NoticePeriod {
 }
 
 fn give_notice(overseer: WritingOverseer, edit tx: Tx) {
-  notebook = overseer.writer.reader.notebook
+  notebook = overseer.notebook()
   check_waits_for_mentor(notebook)
   if notebook.notice_due_at is not none { return }
 
@@ -54,9 +54,9 @@ fn lapse(overseer: WritingOverseer, edit tx: Tx) {
   claim if succeeds { keeping.give_up returned _ }
   claim after keeping.give_up returned _ { cleanup.destroy_unclaimed(thread_id: none) called }
 
-  writer = overseer.writer
-  check_waits_for_mentor(writer.reader.notebook)
-  due_at = writer.reader.notebook.notice_due_at
+  notebook = overseer.notebook()
+  check_waits_for_mentor(notebook)
+  due_at = notebook.notice_due_at
     else fail error.conflict("The mentor hasn't been given notice.", code: "no_notice")
 
   now = current_time(edit tx)
@@ -64,14 +64,14 @@ fn lapse(overseer: WritingOverseer, edit tx: Tx) {
     fail error.conflict("The mentor still has time to choose.", code: "not_due")
   }
 
-  entries = reading.load_outlines(edit tx, access.outlines(writer.reader))
+  entries = reading.load_outlines(edit tx, access.outlines(overseer.reader()))
   ids = entries.filter(entry => entry.is_kept_by_mentor).map(entry => entry.id)
-  keeping.give_up(edit tx, writer, :mentor, overseer.id, ids)
+  keeping.give_up(edit tx, overseer.writer, :mentor, overseer.id, ids)
   tx.execute("""
-    update {access.locked_notebook(writer)}
+    update {access.locked_notebook(overseer.writer)}
     set has_mentor_chosen = true, lapsed_by = {overseer.id}, lapsed_at = {now}
     """)
-  cleanup.destroy_unclaimed(edit tx, writer, none)
+  cleanup.destroy_unclaimed(edit tx, overseer.writer, none)
 }
 
 fn check_waits_for_mentor(notebook: Notebook) {

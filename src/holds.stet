@@ -8,7 +8,7 @@ import server/http { Created }
 import server/owned
 import server/row
 import server/verbs { Verbs }
-import ./access { Overseer, User, WritingOverseer }
+import ./access { ReadingOverseer, User, WritingOverseer }
 import ./accounts { Added }
 import ./cleanup
 import ./writing { Words }
@@ -33,7 +33,11 @@ data HoldRecord is Row {
 
 HoldRecord is Json { writes_null = true }
 
-fn list_holds(overseer: Overseer, edit tx: Tx, paging: owned.Wanted<100>) -> Page<HoldRecord> {
+fn list_holds(
+  overseer: ReadingOverseer,
+  edit tx: Tx,
+  paging: owned.Wanted<100>,
+) -> Page<HoldRecord> {
   tx.page<HoldRecord>(access.readable_holds(overseer), "id", paging.page())
 }
 
@@ -41,7 +45,7 @@ data NewHold is Json { reason: Words, entry_id: Int? = none }
 
 // A hold on an entry covers its whole thread, since a worrying reply means little without the rest.
 fn place_hold(overseer: WritingOverseer, edit tx: Tx, new: NewHold) -> Created<Added> {
-  reader = overseer.writer.reader
+  reader = overseer.reader()
   var thread_id: Int? = none
   if new.entry_id is some(id) {
     thread_id = error.found(tx.find<retention.Outline>(access.outlines(reader), id)).thread_id

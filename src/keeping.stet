@@ -5,7 +5,7 @@ import json { Json }
 import server/db { Tx }
 import server/http
 import server/verbs { Verbs }
-import ./access { Participant, Reader, ReadingParticipant, User, Writer }
+import ./access { WritingParticipant, Reader, ReadingParticipant, User, Writer }
 import ./cleanup
 import ./reading
 import ./retention { Choice, Outlines, Party }
@@ -17,17 +17,17 @@ pub fn add_routes(edit router: http.Router<User>) {
 }
 
 // The replies to it are entries of their own, and stay.
-fn remove_entry(person: Participant, edit tx: Tx, entry_id: Int) {
+fn remove_entry(person: WritingParticipant, edit tx: Tx, entry_id: Int) {
   claim before give_up(_, _, _, _, ids) { ids == [entry_id] }
   claim if succeeds { give_up returned _ }
   claim after give_up returned _ { cleanup.destroy_unclaimed called }
 
-  thread_id = reading.thread_of_readable(edit tx, person.writer.reader, entry_id)
+  thread_id = reading.thread_of_readable(edit tx, person.reader(), entry_id)
   give_up(edit tx, person.writer, person.party, person.id, [entry_id])
   cleanup.destroy_unclaimed(edit tx, person.writer, thread_id)
 }
 
-fn choose(person: Participant, edit tx: Tx, choice: Choice) {
+fn choose(person: WritingParticipant, edit tx: Tx, choice: Choice) {
   // Nothing that they listed is given up, and nothing at all by an early or a second choice.
   claim before give_up(_, _, _, _, ids) {
     every id in choice.keep { not ids.has(id) }
@@ -51,7 +51,7 @@ fn choose(person: Participant, edit tx: Tx, choice: Choice) {
   claim after give_up returned _ { cleanup.destroy_unclaimed(thread_id: none) called }
 
   person.notebook().check_ended()
-  (_, given_up) = plan_choice(edit tx, person.writer.reader, person.party, choice)
+  (_, given_up) = plan_choice(edit tx, person.reader(), person.party, choice)
 
   give_up(edit tx, person.writer, person.party, person.id, given_up.keys())
   locked = access.locked_notebook(person.writer)

@@ -6,7 +6,7 @@ import server/db { Page, Tx }
 import server/http { Created, SignedIn }
 import server/owned
 import server/verbs { Verbs }
-import ./access { Admin, Coordinator, Notebook, Reader, Role, User, Writer }
+import ./access { Admin, WritingCoordinator, Notebook, Reader, Role, User, Writer }
 import ./accounts { Account, Added }
 import ./retention { Viewer }
 import ./turns
@@ -24,7 +24,7 @@ pub fn add_routes(edit router: http.Router<User>) {
 
 data NewMatch is Json { mentor_id: Int, young_person_id: Int }
 
-fn start_match(coordinator: Coordinator, edit tx: Tx, new: NewMatch) -> Created<Added> {
+fn start_match(coordinator: WritingCoordinator, edit tx: Tx, new: NewMatch) -> Created<Added> {
   check_role(edit tx, coordinator.caller, "mentor_id", new.mentor_id, :mentor)
   check_role(edit tx, coordinator.caller, "young_person_id", new.young_person_id, :young_person)
 

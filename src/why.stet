@@ -4,7 +4,7 @@ import json { Json }
 import server/db { Tx }
 import server/http
 import server/verbs { Verbs }
-import ./access { Notebook, Overseer, User }
+import ./access { Notebook, ReadingOverseer, User }
 import ./reading
 import ./retention { Party }
 
@@ -24,7 +24,7 @@ data Explanation is Json {
 }
 
 // An entry that's been destroyed leaves no trace, so it gets 404.
-fn explain(overseer: Overseer, edit tx: Tx, entry_id: Int) -> Explanation {
+fn explain(overseer: ReadingOverseer, edit tx: Tx, entry_id: Int) -> Explanation {
   reader = overseer.reader
   entries = reading.load_outlines(edit tx, access.outlines(reader))
   entry = error.found(entries.first_where(each => each.id == entry_id))

@@ -6,7 +6,7 @@ import server/http
 import server/owned
 import server/row
 import server/verbs { Verbs }
-import ./access { Notebook, Overseer, ReadingCoordinator, User }
+import ./access { Notebook, ReadingOverseer, ReadingCoordinator, User }
 import ./retention { Party }
 
 pub fn add_routes(edit router: http.Router<User>) { router.query("GET /closing", list_closing) }
@@ -40,7 +40,7 @@ fn list_closing(
 data Counts is Row { only_held: Int, only_mentors: Int }
 
 // A page may cover a million entries, so the database counts them.
-fn load_item(edit tx: Tx, overseer: Overseer) -> Item {
+fn load_item(edit tx: Tx, overseer: ReadingOverseer) -> Item {
   holds = access.readable_holds(overseer).where("released_at is null")
 
   // A hold on the whole notebook has a null thread, which leaves `not in` true of no entry.
@@ -51,7 +51,7 @@ fn load_item(edit tx: Tx, overseer: Overseer) -> Item {
     from {access.readable_entries(overseer.reader)} where not is_kept_by_young_person
     """))
 
-  notebook = overseer.reader.notebook
+  notebook = overseer.notebook()
   Item {
     id: notebook.id,
     ended_at: notebook.ended_at,

@@ -7,7 +7,7 @@ import server/db { Tx }
 import server/http { Created }
 import server/row
 import server/verbs { Verbs }
-import ./access { Participant, User }
+import ./access { WritingParticipant, User }
 import ./accounts { Added }
 import ./reading { Kind }
 
@@ -24,14 +24,19 @@ type TopKind = Kind where it != :reply, "has to be goal or note"
 
 data NewEntry is Json { kind: TopKind, text: Words }
 
-fn add_entry(author: Participant, edit tx: Tx, new: NewEntry) -> Created<Added> {
+fn add_entry(author: WritingParticipant, edit tx: Tx, new: NewEntry) -> Created<Added> {
   Created(add(edit tx, author, Draft { kind: new.kind, text: new.text }))
 }
 
 data NewReply is Json { text: Words }
 
-fn add_reply(author: Participant, edit tx: Tx, entry_id: Int, new: NewReply) -> Created<Added> {
-  top_id = reading.thread_of_readable(edit tx, author.writer.reader, entry_id)
+fn add_reply(
+  author: WritingParticipant,
+  edit tx: Tx,
+  entry_id: Int,
+  new: NewReply,
+) -> Created<Added> {
+  top_id = reading.thread_of_readable(edit tx, author.reader(), entry_id)
   Created(add(edit tx, author, Draft { kind: :reply, text: new.text, parent_id: entry_id, top_id }))
 }
 
@@ -43,7 +48,7 @@ pub data Draft {
   carried_from: Int? = none,
 }
 
-pub fn add(edit tx: Tx, author: Participant, draft: Draft) -> Added {
+pub fn add(edit tx: Tx, author: WritingParticipant, draft: Draft) -> Added {
   // An ended match is never written in.
   claim if author.notebook().ended_at is not none { fails and access.writable_entries never called }
 
@@ -68,7 +73,7 @@ data Counted is Row { written: Int, entry_id: Int }
 // Returns the new entry's id, and counts it against its author's quota. Both go by what was ever
 // written here, and not by what still exists, which would give away whether the other person or a
 // hold keeps a removed entry.
-fn take_id(edit tx: Tx, author: Participant) -> Int {
+fn take_id(edit tx: Tx, author: WritingParticipant) -> Int {
   notebook = access.locked_notebook(author.writer)
   counted = row.required(match author.party {
     :mentor => tx.execute_one<Counted>("""
