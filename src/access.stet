@@ -2,31 +2,17 @@
 // functions, so a handler can't forget whose rows they are.
 
 import error
-import json { Json }
-import keys
 import sql { Row }
-import server/auth
 import server/db { Tx }
 import server/http { SignedIn, Staff }
 import server/tables
 import server/verbs
+import ./notebook_row { Notebook }
 import ./retention { Hold, Outline, Party, Viewer }
+import ./sign_in { Admin, Role, User }
 import ./turns
 
 // ## Accounts
-
-// The library knows a role by its position here. The admin comes last, as the only staff.
-pub type Role = young_person | mentor | coordinator | admin
-pub Role is Json
-pub Role is Row
-
-// Whoever signed in, and with which stored token. The admin's isn't stored.
-pub type User { pub readonly account_id: Int, token_hash: [u8; 32]? }
-
-pub type Admin = Staff<User>
-
-// The first migration adds this account.
-const admin_id = 1
 
 pub type Accounts {}
 
@@ -35,38 +21,15 @@ Accounts is tables.OfMember {
   member_column = "id"
 }
 
-data TokenOwner is Row { id: Int, role: Role }
+pub data TokenOwner is Row { id: Int, role: Role }
 
-// The admin's token is a setting. Every other is stored, as its hash.
-pub fn sign_in(request: http.SignInRequest, admin_token: keys.Key) -> auth.SignIn<User> {
-  proof = auth.verify_key("ADMIN_TOKEN", request.bearer(), admin_token) catch e {
-    return auth.key_unavailable(e)
-  }
-
-  if proof is not none {
-    admin = User { account_id: admin_id, token_hash: none }
-    return auth.by_proof_lookup_with_id(proof, _ => :found(admin, Int(Role.admin)), User.id_text)
-  }
-
-  auth.by_hash_with_id(request.bearer(), find_user, User.id_text)
+// package.stet keeps this function and the next to sign_in.stet.
+pub fn find_token_owner(hash: [u8; 32]) -> TokenOwner? {
+  Accounts.whole().find_by_token<TokenOwner>("token_hash", hash)
 }
 
-fn find_user(take hash: [u8; 32]) -> auth.LookupResult<User> {
-  owner = Accounts.whole().find_by_token<TokenOwner>("token_hash", hash) else return :unknown
-  :found(User { account_id: owner.id, token_hash: hash }, Int(owner.role))
-}
-
-fn User.id_text(self) -> Text { "{@account_id}" }
-
-// A write may begin well after it signed in. This refuses it if its token has been replaced since,
-// and otherwise makes a replacement wait for the commit. The lock isn't a shared one, since later
-// writes could then overtake a waiting replacement for ever. Take it before any notebook's.
-fn lock_token(edit tx: Tx, caller: SignedIn<User>) {
-  hash = caller.id.token_hash else return
-  own = Accounts.writable(caller.owner())
-  if tx.one<Int>("select id from {own} where token_hash = {hash[..]} for no key update") is none {
-    fail error.new(401, "Your token has been replaced.")
-  }
+pub fn account_to_lock(caller: SignedIn<User>) -> sql.Writable<Accounts> {
+  Accounts.writable(caller.owner())
 }
 
 // The admin's own account is left out, so that no stored token can stand in for the setting.
@@ -95,7 +58,7 @@ pub WritingCoordinator is verbs.Caller<User> {
   checks = ["coordinator"]
   fn admit(take by: SignedIn<User>, _: (), edit tx: Tx) -> WritingCoordinator {
     check_coordinates(by)
-    lock_token(edit tx, by)
+    sign_in.lock_token(edit tx, by)
     WritingCoordinator { caller: by }
   }
 }
@@ -116,71 +79,31 @@ pub ReadingCoordinator is verbs.Caller<User> {
 
 // ## Notebooks
 
-// Each match has one notebook, and this row stands for both. It isn't Json, since the young person
-// mustn't be sent its notice.
-pub data Notebook is Row {
-  id: Int,
-  mentor_id: Int,
-  young_person_id: Int,
-  coordinator_id: Int,
-  started_at: Moment,
-  ended_at: Moment?,
-  has_mentor_chosen: Bool,
-  has_young_person_chosen: Bool,
-  notice_given_by: Int?,
-  notice_due_at: Moment?,
-  lapsed_by: Int?,
-  lapsed_at: Moment?,
-}
+pub type Notebooks {}
 
-Notebook is tables.Shared {
+Notebooks is tables.Shared {
   name = "notebook"
   fixed = ["mentor_id", "young_person_id"]
 }
 
-pub fn Notebook.viewer(self, id: Int) -> Viewer? {
-  // Nobody acts for another person's side, and a stranger has no part at all.
-  claim if result == some(:participant(:mentor)) { id == @mentor_id }
-  claim if result == some(:participant(:young_person)) { id == @young_person_id }
-  claim if result == some(:coordinator) { id == @coordinator_id }
-  claim (result is none) == not [@mentor_id, @young_person_id, @coordinator_id].has(id)
-
-  if id == @mentor_id { return :participant(:mentor) }
-  if id == @young_person_id { return :participant(:young_person) }
-  if id == @coordinator_id { :coordinator } else { none }
+fn notebooks_with(id: Int) -> sql.Writable<Notebooks, sql.Everyone> {
+  Notebooks.rows()
+    .where_any(["mentor_id = {id}", "young_person_id = {id}", "coordinator_id = {id}"])
 }
 
-pub fn Notebook.has_chosen(self, party: Party) -> Bool {
-  claim if party == :mentor { result == @has_mentor_chosen }
-  claim if party == :young_person { result == @has_young_person_chosen }
-
-  match party {
-    :mentor => @has_mentor_chosen
-    :young_person => @has_young_person_chosen
-  }
-}
-
-pub fn Notebook.check_ended(self) {
-  if @ended_at is none {
-    fail error.conflict("The match hasn't ended.", code: "match_active")
-  }
-}
-
-fn notebooks_with(id: Int) -> sql.Writable<Notebook, sql.Everyone> {
-  Notebook.rows().where_any(["mentor_id = {id}", "young_person_id = {id}", "coordinator_id = {id}"])
-}
-
-pub fn own_notebooks(caller: SignedIn<User>) -> sql.Rows<Notebook> {
+pub fn own_notebooks(caller: SignedIn<User>) -> sql.Rows<Notebooks> {
   notebooks_with(caller.id.account_id).read_only()
 }
 
-pub fn overseen_notebooks(coordinator: WritingCoordinator) -> sql.Writable<Notebook, sql.Everyone> {
-  Notebook.rows().restrict_to("coordinator_id = {coordinator.id()}")
+pub fn overseen_notebooks(
+  coordinator: WritingCoordinator,
+) -> sql.Writable<Notebooks, sql.Everyone> {
+  Notebooks.rows().restrict_to("coordinator_id = {coordinator.id()}")
 }
 
 // Their ended matches in which someone hasn't chosen, or a hold is in force.
-pub fn closing_notebooks(coordinator: ReadingCoordinator) -> sql.Rows<Notebook> {
-  Notebook.rows().read_only().where("""
+pub fn closing_notebooks(coordinator: ReadingCoordinator) -> sql.Rows<Notebooks> {
+  Notebooks.rows().read_only().where("""
     coordinator_id = {coordinator.caller.id.account_id} and ended_at is not null
     and (not has_mentor_chosen or not has_young_person_chosen or exists (
       select 1 from {Holds.rows()}
@@ -189,7 +112,7 @@ pub fn closing_notebooks(coordinator: ReadingCoordinator) -> sql.Rows<Notebook> 
 }
 
 // For a handover, and to find those that need one. The admin has no way to a notebook's entries.
-pub fn all_notebooks(_: Admin) -> sql.Writable<Notebook, sql.Everyone> { Notebook.rows() }
+pub fn all_notebooks(_: Admin) -> sql.Writable<Notebooks, sql.Everyone> { Notebooks.rows() }
 
 pub data InNotebook { notebook_id: Int }
 
@@ -236,7 +159,7 @@ fn lock(edit tx: Tx, caller: SignedIn<User>, notebook_id: Int) -> Writer {
 
   id = caller.id.account_id
   found = turns.wait_for(edit tx, same => {
-    lock_token(edit same, caller)
+    sign_in.lock_token(edit same, caller)
     same.one<Notebook>("select * from {notebooks_with(id)} where id = {notebook_id} for update")
   })
 
@@ -299,7 +222,7 @@ pub fn earlier_match(edit tx: Tx, person: WritingParticipant, notebook_id: Int) 
   if person.party != :young_person { fail error.forbidden() }
   person.check_active()
 
-  rows = Notebook.rows().where("young_person_id = {person.id}")
+  rows = Notebooks.rows().where("young_person_id = {person.id}")
   if error.found(tx.find<Notebook>(rows, notebook_id)).ended_at is none {
     fail error.conflict("The earlier match hasn't ended.", code: "match_active")
   }
@@ -350,8 +273,8 @@ pub WritingOverseer is verbs.Caller<User> {
   }
 }
 
-pub fn locked_notebook(writer: Writer) -> sql.Writable<Notebook, sql.Everyone> {
-  Notebook.rows().where("id = {writer.notebook().id}")
+pub fn locked_notebook(writer: Writer) -> sql.Writable<Notebooks, sql.Everyone> {
+  Notebooks.rows().where("id = {writer.notebook().id}")
 }
 
 pub fn people_of(reader: Reader) -> sql.Rows<Accounts> {

@@ -7,7 +7,8 @@ import server/http { Created, SignedIn }
 import server/owned
 import server/row
 import server/verbs { Verbs }
-import ./access { Admin, Role, User }
+import ./access
+import ./sign_in { Admin, Role, User }
 
 pub fn add_routes(edit router: http.Router<User>) {
   router.read("GET /me", show_own_account)

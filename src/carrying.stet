@@ -7,9 +7,10 @@ import sql { Row }
 import server/db { Tx }
 import server/http { Created }
 import server/verbs { Verbs }
-import ./access { WritingParticipant, Reader, User }
+import ./access { Reader, WritingParticipant }
 import ./accounts { Added }
 import ./reading { Kind }
+import ./sign_in { User }
 import ./writing { Draft }
 
 pub fn add_routes(edit router: http.Router<User>) {

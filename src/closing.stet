@@ -6,10 +6,12 @@ import server/db { Tx }
 import server/http
 import server/row
 import server/verbs { Verbs }
-import ./access { Notebook, User, WritingOverseer }
+import ./access { WritingOverseer }
 import ./cleanup
 import ./keeping
+import ./notebook_row { Notebook }
 import ./reading
+import ./sign_in { User }
 
 pub fn add_routes(edit router: http.Router<User>) {
   router.change("POST /notebooks/:notebook_id/notice", give_notice)

@@ -8,11 +8,12 @@ import server/http { Created }
 import server/owned
 import server/row
 import server/verbs { Verbs }
-import ./access { ReadingOverseer, User, WritingOverseer }
+import ./access { ReadingOverseer, WritingOverseer }
 import ./accounts { Added }
 import ./cleanup
-import ./writing { Words }
 import ./retention
+import ./sign_in { User }
+import ./writing { Words }
 
 pub fn add_routes(edit router: http.Router<User>) {
   router.query("GET /notebooks/:notebook_id/holds", list_holds)

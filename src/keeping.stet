@@ -5,10 +5,11 @@ import json { Json }
 import server/db { Tx }
 import server/http
 import server/verbs { Verbs }
-import ./access { WritingParticipant, Reader, ReadingParticipant, User, Writer }
+import ./access { Reader, ReadingParticipant, Writer, WritingParticipant }
 import ./cleanup
 import ./reading
 import ./retention { Choice, Outlines, Party }
+import ./sign_in { User }
 
 pub fn add_routes(edit router: http.Router<User>) {
   router.change("DELETE /notebooks/:notebook_id/entries/:entry_id", remove_entry)

@@ -9,22 +9,24 @@ import server/config
 import server/db { Db, Tx }
 import server/http
 import server/slots
-import ./access { Notebook, Reader, Role, User }
+import ./access { Reader }
 import ./accounts
 import ./carrying
+import ./cleanup
 import ./closing
 import ./database
 import ./holds
 import ./keeping
+import ./notebook_row { Notebook }
 import ./notebooks
 import ./privacy
 import ./reading
+import ./retention
+import ./sign_in { Role, User }
 import ./turns
 import ./why
 import ./worklist
 import ./writing
-import ./cleanup
-import ./retention
 
 fn add_routes(edit router: http.Router<User>) {
   accounts.add_routes(edit router)
@@ -70,7 +72,7 @@ pub fn main() {
           host,
           port,
           http_config,
-          request => access.sign_in(request, admin_token),
+          request => sign_in.identify(request, admin_token),
           http.json_errors,
           add_routes,
           order: turns.Queued { max_body: http_config.max_body },

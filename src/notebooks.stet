@@ -6,9 +6,11 @@ import server/db { Page, Tx }
 import server/http { Created, SignedIn }
 import server/owned
 import server/verbs { Verbs }
-import ./access { Admin, WritingCoordinator, Notebook, Reader, Role, User, Writer }
+import ./access { Reader, Writer, WritingCoordinator }
 import ./accounts { Account, Added }
+import ./notebook_row { Notebook }
 import ./retention { Viewer }
+import ./sign_in { Admin, Role, User }
 import ./turns
 
 pub fn add_routes(edit router: http.Router<User>) {

@@ -6,8 +6,9 @@ import server/db { Page, Tx }
 import server/http
 import server/owned
 import server/verbs { Verbs }
-import ./access { Reader, User }
+import ./access { Reader }
 import ./retention { Outline, Outlines }
+import ./sign_in { User }
 
 pub fn add_routes(edit router: http.Router<User>) {
   router.query("GET /notebooks/:notebook_id/entries", list_entries)

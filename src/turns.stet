@@ -4,7 +4,7 @@ import error
 import server/db { Tx }
 import server/http
 import server/slots
-import ./access { User }
+import ./sign_in { User }
 
 const patience = 5s
 

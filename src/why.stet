@@ -4,9 +4,11 @@ import json { Json }
 import server/db { Tx }
 import server/http
 import server/verbs { Verbs }
-import ./access { Notebook, ReadingOverseer, User }
+import ./access { ReadingOverseer }
+import ./notebook_row { Notebook }
 import ./reading
 import ./retention { Party }
+import ./sign_in { User }
 
 pub fn add_routes(edit router: http.Router<User>) {
   router.query("GET /notebooks/:notebook_id/entries/:entry_id/why", explain)

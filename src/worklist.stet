@@ -6,8 +6,10 @@ import server/http
 import server/owned
 import server/row
 import server/verbs { Verbs }
-import ./access { Notebook, ReadingOverseer, ReadingCoordinator, User }
+import ./access { ReadingCoordinator, ReadingOverseer }
+import ./notebook_row { Notebook }
 import ./retention { Party }
+import ./sign_in { User }
 
 pub fn add_routes(edit router: http.Router<User>) { router.query("GET /closing", list_closing) }
 

@@ -7,9 +7,10 @@ import server/db { Tx }
 import server/http { Created }
 import server/row
 import server/verbs { Verbs }
-import ./access { WritingParticipant, User }
+import ./access { WritingParticipant }
 import ./accounts { Added }
 import ./reading { Kind }
+import ./sign_in { User }
 
 pub fn add_routes(edit router: http.Router<User>) {
   router.change("POST /notebooks/:notebook_id/entries", add_entry)
