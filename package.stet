@@ -8,5 +8,6 @@ limits src/main.stet
   // One file says which rows a statement can reach. Plain SQL can reach any (stet doc POSTGRES).
   only src/access may use server/tables
   only src/sign_in may use src/access.find_token_owner, src/access.account_to_lock
+  only src/callers may use src/access.notebooks_to_lock, src/access.notebooks_to_carry_from
   only src/cleanup, src/why may use src/access.holds_in_force
   nobody may use db.unchecked

@@ -7,8 +7,9 @@ import sql { Row }
 import server/db { Tx }
 import server/http { Created }
 import server/verbs { Verbs }
-import ./access { Reader, WritingParticipant }
+import ./access
 import ./accounts { Added }
+import ./callers { Reader, WritingParticipant }
 import ./reading { Kind }
 import ./sign_in { User }
 import ./writing { Draft }
@@ -31,7 +32,7 @@ fn carry_goals(person: WritingParticipant, edit tx: Tx, carry: Carry) -> Created
     }
   }
 
-  earlier = access.earlier_match(edit tx, person, carry.from_notebook_id)
+  earlier = callers.earlier_match(edit tx, person, carry.from_notebook_id)
   drafts = copies(load_originals(edit tx, earlier, carry.goal_ids), carry.goal_ids)
     else fail error.conflict("You can only carry goals that you keep.", code: "not_yours")
 

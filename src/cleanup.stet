@@ -1,6 +1,7 @@
 // The only code that destroys entries. Whatever ends a claim calls it in the same transaction.
 import server/db { Tx }
-import ./access { Reader, Writer }
+import ./access
+import ./callers { Reader, Writer }
 import ./reading
 import ./retention { Outlines }
 

@@ -6,7 +6,8 @@ import server/db { Tx }
 import server/http
 import server/row
 import server/verbs { Verbs }
-import ./access { WritingOverseer }
+import ./access
+import ./callers { WritingOverseer }
 import ./cleanup
 import ./keeping
 import ./notebook_row { Notebook }

@@ -8,8 +8,9 @@ import server/http { Created }
 import server/owned
 import server/row
 import server/verbs { Verbs }
-import ./access { ReadingOverseer, WritingOverseer }
+import ./access
 import ./accounts { Added }
+import ./callers { ReadingOverseer, WritingOverseer }
 import ./cleanup
 import ./retention
 import ./sign_in { User }

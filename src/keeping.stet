@@ -5,7 +5,8 @@ import json { Json }
 import server/db { Tx }
 import server/http
 import server/verbs { Verbs }
-import ./access { Reader, ReadingParticipant, Writer, WritingParticipant }
+import ./access
+import ./callers { Reader, ReadingParticipant, Writer, WritingParticipant }
 import ./cleanup
 import ./reading
 import ./retention { Choice, Outlines, Party }

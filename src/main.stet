@@ -9,8 +9,9 @@ import server/config
 import server/db { Db, Tx }
 import server/http
 import server/slots
-import ./access { Reader }
+import ./access
 import ./accounts
+import ./callers { Reader }
 import ./carrying
 import ./cleanup
 import ./closing
@@ -60,8 +61,8 @@ pub fn main() {
   // Check the settings first, since a migration can't be undone.
   http_config.validate(host)
 
-  // A notebook's changes take turns by its lock (see access.Writer), and not by being serializable.
-  // So once a hold has been confirmed, no removal that began earlier can still miss it.
+  // A notebook's changes take turns by its lock (see callers.Writer), and not by being
+  // serializable. So once a hold has been confirmed, no removal that began earlier can miss it.
   var opened = db.open_from_settings(db.all_read_committed())
   opened.migrate<database.Migrations>()
 
@@ -86,8 +87,8 @@ pub fn main() {
 
 // Whoever sent this request is that notebook's mentor, young person or coordinator, as it says.
 spec fn is_caller(reader: Reader) -> Bool {
-  (any access.open(_, caller, _) returned _ { reader.is_seat_of(caller) })
-    or any access.lock(_, caller, _) returned _ { reader.is_seat_of(caller) }
+  (any callers.open(_, caller, _) returned _ { reader.is_seat_of(caller) })
+    or any callers.lock(_, caller, _) returned _ { reader.is_seat_of(caller) }
 }
 
 // A request only reaches the entries of its caller's own notebooks. So nothing that a new mentor
@@ -106,8 +107,8 @@ claim never uses access.entries_in except [
 claim before access.handovers_of(reader) inside http.run_route { is_caller(reader) }
 
 // Only carrying opens an earlier match, and its own claims say what it takes from there.
-claim never uses access.earlier_match except [carrying.carry_goals]
-claim never uses access.reader_of except [access.open, access.lock, access.earlier_match]
+claim never uses callers.earlier_match except [carrying.carry_goals]
+claim never uses callers.reader_of except [callers.open, callers.lock, callers.earlier_match]
 
 // Entries are only ever added, given up or destroyed.
 claim never uses access.writable_entries except [
@@ -119,7 +120,7 @@ claim never uses access.writable_entries except [
 // A side is only given up by its owner. The one exception is a mentor who hasn't chosen by the time
 // that their notice gave, and then it's by the notebook's coordinator.
 claim before keeping.give_up(_, writer, party, asked_by, _) inside http.run_route {
-  any access.lock(_, caller, _) returned _ {
+  any callers.lock(_, caller, _) returned _ {
     caller.id.account_id == asked_by and match party {
       :mentor => asked_by == writer.reader.notebook.mentor_id
         or (asked_by == writer.reader.notebook.coordinator_id

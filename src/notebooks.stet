@@ -6,8 +6,9 @@ import server/db { Page, Tx }
 import server/http { Created, SignedIn }
 import server/owned
 import server/verbs { Verbs }
-import ./access { Reader, Writer, WritingCoordinator }
+import ./access
 import ./accounts { Account, Added }
+import ./callers { Reader, Writer, WritingCoordinator }
 import ./notebook_row { Notebook }
 import ./retention { Viewer }
 import ./sign_in { Admin, Role, User }

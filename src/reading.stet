@@ -6,7 +6,8 @@ import server/db { Page, Tx }
 import server/http
 import server/owned
 import server/verbs { Verbs }
-import ./access { Reader }
+import ./access
+import ./callers { Reader }
 import ./retention { Outline, Outlines }
 import ./sign_in { User }
 

@@ -4,7 +4,8 @@ import json { Json }
 import server/db { Tx }
 import server/http
 import server/verbs { Verbs }
-import ./access { ReadingOverseer }
+import ./access
+import ./callers { ReadingOverseer }
 import ./notebook_row { Notebook }
 import ./reading
 import ./retention { Party }

@@ -6,7 +6,8 @@ import server/http
 import server/owned
 import server/row
 import server/verbs { Verbs }
-import ./access { ReadingCoordinator, ReadingOverseer }
+import ./access
+import ./callers { ReadingCoordinator, ReadingOverseer }
 import ./notebook_row { Notebook }
 import ./retention { Party }
 import ./sign_in { User }
@@ -32,7 +33,7 @@ fn list_closing(
 ) -> Page<Item> {
   page = tx.page<Notebook>(access.closing_notebooks(coordinator), "id", paging.page())
   items = page.items.map(notebook => {
-    overseer = access.oversee(edit tx, coordinator.caller, notebook.id)
+    overseer = callers.oversee(edit tx, coordinator.caller, notebook.id)
     load_item(edit tx, overseer)
   })
 

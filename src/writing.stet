@@ -7,8 +7,9 @@ import server/db { Tx }
 import server/http { Created }
 import server/row
 import server/verbs { Verbs }
-import ./access { WritingParticipant }
+import ./access
 import ./accounts { Added }
+import ./callers { WritingParticipant }
 import ./reading { Kind }
 import ./sign_in { User }
 
