@@ -8,6 +8,7 @@ import server/owned
 import server/row
 import server/verbs { Verbs }
 import ./access
+import ./bodies { Added }
 import ./sign_in { Admin, Role, User }
 
 pub fn add_routes(edit router: http.Router<User>) {
@@ -33,9 +34,6 @@ type Name = Text where 1 <= it.char_count() <= 100
 type GivenRole = Role where it != :admin, "can't be admin"
 
 data NewAccount is Json { name: Name, role: GivenRole }
-
-// A change's reply is stored for a retry, so it has the new row's id and none of its words.
-pub data Added is Json, Row { id: Int }
 
 fn add_account(admin: Admin, edit tx: Tx, new: NewAccount) -> Created<Added> {
   Created(row.required(tx.execute_one<Added>("""

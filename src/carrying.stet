@@ -8,9 +8,9 @@ import server/db { Tx }
 import server/http { Created }
 import server/verbs { Verbs }
 import ./access
-import ./accounts { Added }
+import ./bodies { Added }
 import ./callers { Reader, WritingParticipant }
-import ./reading { Kind }
+import ./entry_rows { Kind }
 import ./sign_in { User }
 import ./writing { Draft }
 

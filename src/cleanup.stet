@@ -2,7 +2,7 @@
 import server/db { Tx }
 import ./access
 import ./callers { Reader, Writer }
-import ./reading
+import ./entry_rows
 import ./retention { Outlines }
 
 // Destroys all that nobody has a claim to in one thread, or given none, in the whole notebook.
@@ -33,5 +33,5 @@ pub fn destroy_unclaimed(edit tx: Tx, writer: Writer, thread_id: Int?) {
 fn load_whole_threads(edit tx: Tx, reader: Reader, thread_id: Int?) -> Outlines {
   var outlines = access.outlines(reader)
   if thread_id is some(id) { outlines = outlines.where("thread_id = {id}") }
-  reading.load_outlines(edit tx, outlines)
+  entry_rows.load_outlines(edit tx, outlines)
 }

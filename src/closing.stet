@@ -9,9 +9,9 @@ import server/verbs { Verbs }
 import ./access
 import ./callers { WritingOverseer }
 import ./cleanup
+import ./entry_rows
 import ./keeping
 import ./notebook_row { Notebook }
-import ./reading
 import ./sign_in { User }
 
 pub fn add_routes(edit router: http.Router<User>) {
@@ -47,7 +47,7 @@ fn give_notice(overseer: WritingOverseer, edit tx: Tx) {
 fn lapse(overseer: WritingOverseer, edit tx: Tx) {
   // It takes all of the mentor's side, and none of the young person's. main.stet says when it may.
   claim before keeping.give_up(_, _, party, _, given_up) {
-    party == :mentor and any reading.load_outlines returned loaded {
+    party == :mentor and any entry_rows.load_outlines returned loaded {
       every entry in loaded {
         if entry.is_kept_by_mentor { given_up.has(entry.id) }
       }
@@ -67,7 +67,7 @@ fn lapse(overseer: WritingOverseer, edit tx: Tx) {
     fail error.conflict("The mentor still has time to choose.", code: "not_due")
   }
 
-  entries = reading.load_outlines(edit tx, access.outlines(overseer.reader()))
+  entries = entry_rows.load_outlines(edit tx, access.outlines(overseer.reader()))
   ids = entries.filter(entry => entry.is_kept_by_mentor).map(entry => entry.id)
   keeping.give_up(edit tx, overseer.writer, :mentor, overseer.id, ids)
   tx.execute("""

@@ -9,12 +9,11 @@ import server/owned
 import server/row
 import server/verbs { Verbs }
 import ./access
-import ./accounts { Added }
+import ./bodies { Added, Words }
 import ./callers { ReadingOverseer, WritingOverseer }
 import ./cleanup
 import ./retention
 import ./sign_in { User }
-import ./writing { Words }
 
 pub fn add_routes(edit router: http.Router<User>) {
   router.query("GET /notebooks/:notebook_id/holds", list_holds)

@@ -8,7 +8,7 @@ import server/verbs { Verbs }
 import ./access
 import ./callers { Reader, ReadingParticipant, Writer, WritingParticipant }
 import ./cleanup
-import ./reading
+import ./entry_rows
 import ./retention { Choice, Outlines, Party }
 import ./sign_in { User }
 
@@ -24,7 +24,7 @@ fn remove_entry(person: WritingParticipant, edit tx: Tx, entry_id: Int) {
   claim if succeeds { give_up returned _ }
   claim after give_up returned _ { cleanup.destroy_unclaimed called }
 
-  thread_id = reading.thread_of_readable(edit tx, person.reader(), entry_id)
+  thread_id = entry_rows.thread_of_readable(edit tx, person.reader(), entry_id)
   give_up(edit tx, person.writer, person.party, person.id, [entry_id])
   cleanup.destroy_unclaimed(edit tx, person.writer, thread_id)
 }
@@ -42,7 +42,7 @@ fn choose(person: WritingParticipant, edit tx: Tx, choice: Choice) {
   // The threads that they listed stay too. All else that they have is given up, so no words stay
   // for someone who didn't choose them.
   claim before give_up(_, _, _, _, ids) {
-    any reading.load_outlines returned loaded {
+    any entry_rows.load_outlines returned loaded {
       every entry in loaded {
         ids.has(entry.id) == (entry.is_kept_by(person.party) and not choice.names(entry))
       }
@@ -75,7 +75,7 @@ data Preview is Json {
 fn preview(person: ReadingParticipant, edit tx: Tx, choice: Choice) -> Preview {
   // It lists what `choose` is proved to give up, and keeps the rest of what they have.
   claim if succeeds {
-    any reading.load_outlines returned loaded {
+    any entry_rows.load_outlines returned loaded {
       every entry in loaded {
         result.gives_up.has(entry.id)
             == (entry.is_kept_by(person.party) and not choice.names(entry))
@@ -110,7 +110,7 @@ fn plan_choice(edit tx: Tx, reader: Reader, party: Party, choice: Choice) -> (Ou
     fail error.conflict("You've already chosen what to keep.", code: "already_chosen")
   }
 
-  entries = reading.load_outlines(edit tx, access.outlines(reader))
+  entries = entry_rows.load_outlines(edit tx, access.outlines(reader))
   given_up = retention.left_out(entries, party, choice)
     else fail error.conflict("You can only keep entries that you have.", code: "not_yours")
 

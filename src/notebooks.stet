@@ -7,7 +7,8 @@ import server/http { Created, SignedIn }
 import server/owned
 import server/verbs { Verbs }
 import ./access
-import ./accounts { Account, Added }
+import ./accounts { Account }
+import ./bodies { Added }
 import ./callers { Reader, Writer, WritingCoordinator }
 import ./notebook_row { Notebook }
 import ./retention { Viewer }

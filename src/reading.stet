@@ -1,5 +1,4 @@
 // Each of a notebook's three people reads their own view of it.
-import error
 import json { Json }
 import sql { Row }
 import server/db { Page, Tx }
@@ -8,16 +7,13 @@ import server/owned
 import server/verbs { Verbs }
 import ./access
 import ./callers { Reader }
-import ./retention { Outline, Outlines }
+import ./entry_rows { Kind }
+import ./retention { Outline }
 import ./sign_in { User }
 
 pub fn add_routes(edit router: http.Router<User>) {
   router.query("GET /notebooks/:notebook_id/entries", list_entries)
 }
-
-pub type Kind = goal | note | reply
-pub Kind is Json
-pub Kind is Row
 
 data Whole {
   id: Int,
@@ -36,26 +32,15 @@ Whole is Json { writes_null = true }
 data Placeholder { id: Int, parent_id: Int? }
 Placeholder is Json { writes_null = true }
 
-type Shown = whole(Whole) | placeholder(Placeholder)
+type ShownEntry = whole(Whole) | placeholder(Placeholder)
 
-Shown is Json { tag = :member("state") }
-
-pub fn load_outlines(edit tx: Tx, rows: sql.Rows<Outline>) -> Outlines {
-  // allow(slow-guard): it's one pass over rows that were just read, and the proofs rely on it.
-  tx.all<Outline>("select * from {rows} order by id")
-}
-
-// Fails with 404 unless this person can read the entry's words.
-pub fn thread_of_readable(edit tx: Tx, reader: Reader, entry_id: Int) -> Int {
-  entries = access.readable_entries(reader)
-  error.found(tx.one<Int>("select thread_id from {entries} where id = {entry_id}"))
-}
+ShownEntry is Json { tag = :member("state") }
 
 // Whether a placeholder is needed can hang on a reply that's many pages later, so each page starts
 // from the outline of the whole notebook.
-fn list_entries(reader: Reader, edit tx: Tx, paging: owned.Wanted<100>) -> Page<Shown> {
+fn list_entries(reader: Reader, edit tx: Tx, paging: owned.Wanted<100>) -> Page<ShownEntry> {
   outlines = access.outlines(reader)
-  view = retention.view(load_outlines(edit tx, outlines), reader.viewer)
+  view = retention.view(entry_rows.load_outlines(edit tx, outlines), reader.viewer)
   page = tx.page<Outline>(outlines.where("id = any({view.shown.keys()})"), "id", paging.page())
 
   whole_ids = page.items.map(entry => entry.id).filter(id => view.whole.has(id))
@@ -66,7 +51,7 @@ fn list_entries(reader: Reader, edit tx: Tx, paging: owned.Wanted<100>) -> Page<
     """)
   wholes = Map.of(with_quotes(edit tx, reader, found), whole => (whole.id, whole))
 
-  items: List<Shown> = page.items.map(entry => match wholes.get(entry.id) {
+  items: List<ShownEntry> = page.items.map(entry => match wholes.get(entry.id) {
     some(whole) => :whole(whole)
     none => :placeholder(Placeholder { id: entry.id, parent_id: entry.parent_id })
   })

@@ -6,8 +6,8 @@ import server/http
 import server/verbs { Verbs }
 import ./access
 import ./callers { ReadingOverseer }
+import ./entry_rows
 import ./notebook_row { Notebook }
-import ./reading
 import ./retention { Party }
 import ./sign_in { User }
 
@@ -29,7 +29,7 @@ data Explanation is Json {
 // An entry that's been destroyed leaves no trace, so it gets 404.
 fn explain(overseer: ReadingOverseer, edit tx: Tx, entry_id: Int) -> Explanation {
   reader = overseer.reader
-  entries = reading.load_outlines(edit tx, access.outlines(reader))
+  entries = entry_rows.load_outlines(edit tx, access.outlines(reader))
   entry = error.found(entries.first_where(each => each.id == entry_id))
   reasons = retention.reasons(entry, entries, access.holds_in_force(edit tx, reader))
 

@@ -8,19 +8,15 @@ import server/http { Created }
 import server/row
 import server/verbs { Verbs }
 import ./access
-import ./accounts { Added }
+import ./bodies { Added, Words }
 import ./callers { WritingParticipant }
-import ./reading { Kind }
+import ./entry_rows { Kind }
 import ./sign_in { User }
 
 pub fn add_routes(edit router: http.Router<User>) {
   router.change("POST /notebooks/:notebook_id/entries", add_entry)
   router.change("POST /notebooks/:notebook_id/entries/:entry_id/replies", add_reply)
 }
-
-pub type Words = Text
-  where not it.is_blank() and it.char_count() <= 10_000,
-    "has to be 1 to 10,000 characters, and not blank"
 
 type TopKind = Kind where it != :reply, "has to be goal or note"
 
@@ -38,7 +34,7 @@ fn add_reply(
   entry_id: Int,
   new: NewReply,
 ) -> Created<Added> {
-  top_id = reading.thread_of_readable(edit tx, author.reader(), entry_id)
+  top_id = entry_rows.thread_of_readable(edit tx, author.reader(), entry_id)
   Created(add(edit tx, author, Draft { kind: :reply, text: new.text, parent_id: entry_id, top_id }))
 }
 
