@@ -81,7 +81,8 @@ pub fn notebooks_to_carry_from(
   Notebooks.rows().where("young_person_id = {person.id}")
 }
 
-pub fn overseen_notebooks(
+// For an insert. A coordinator can only start a match that they oversee themselves.
+pub fn notebooks_to_start(
   coordinator: WritingCoordinator,
 ) -> sql.Writable<Notebooks, sql.Everyone> {
   Notebooks.rows().restrict_to("coordinator_id = {coordinator.id()}")
@@ -97,8 +98,12 @@ pub fn closing_notebooks(coordinator: ReadingCoordinator) -> sql.Rows<Notebooks>
     """)
 }
 
-// For a handover, and to find those that need one. The admin has no way to a notebook's entries.
+// For a handover. The admin has no way to a notebook's entries.
 pub fn all_notebooks(_: Admin) -> sql.Writable<Notebooks, sql.Everyone> { Notebooks.rows() }
+
+pub fn overseen_notebooks(admin: Admin, coordinator_id: Int) -> sql.Rows<Notebooks> {
+  all_notebooks(admin).read_only().where("coordinator_id = {coordinator_id}")
+}
 
 pub fn locked_notebook(writer: Writer) -> sql.Writable<Notebooks, sql.Everyone> {
   Notebooks.rows().where("id = {writer.notebook().id}")

@@ -1,4 +1,5 @@
 // The admin adds accounts, and hands out their tokens.
+import error
 import json { Json }
 import sql { Row }
 import server/auth
@@ -49,4 +50,14 @@ fn replace_token(admin: Admin, edit tx: Tx, id: Int) -> http.Response {
     "update {access.managed_accounts(admin)} set token_hash = {token.hash} where id = {id}"
   )
   http.json_with_token(201, "token", token)
+}
+
+// Fails with 400, naming the request's field, unless the account has this role.
+pub fn check_role(edit tx: Tx, caller: SignedIn<User>, field: Str, id: Int, role: Role) {
+  found = find_with_role(edit tx, caller, id, role)
+  _ = error.check_field(field, found, "has to be an account with that role")
+}
+
+pub fn find_with_role(edit tx: Tx, caller: SignedIn<User>, id: Int, role: Role) -> Account? {
+  tx.find<Account>(access.directory(caller).where("role = {role}"), id)
 }

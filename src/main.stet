@@ -16,11 +16,11 @@ import ./carrying
 import ./cleanup
 import ./closing
 import ./database
+import ./handovers
 import ./holds
 import ./keeping
 import ./notebook_row { Notebook }
 import ./notebooks
-import ./privacy
 import ./reading
 import ./retention
 import ./sign_in { Role, User }
@@ -29,9 +29,13 @@ import ./why
 import ./worklist
 import ./writing
 
+// Nothing calls this. It has only proofs, which proving this file would skip without the import.
+import ./privacy
+
 fn add_routes(edit router: http.Router<User>) {
   accounts.add_routes(edit router)
   notebooks.add_routes(edit router)
+  handovers.add_routes(edit router)
   reading.add_routes(edit router)
   writing.add_routes(edit router)
   keeping.add_routes(edit router)
