@@ -177,7 +177,7 @@ the young person. Each item of `/closing` has:
   the right person and rows, and send the answers, is only tested.
 - At success. They don't show that a valid request is accepted.
 
-**Checked by the database at every commit** (src/database.stet):
+**Checked by the database at every commit** (src/database/rules.stet):
 - A kept or held entry is never erased or deleted, and no entry is left without a reason.
 - A side is only removed in its owner's name, or the mentor's in that of whoever made their choice
   lapse. It never comes back.

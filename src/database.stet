@@ -1,7 +1,10 @@
-// The tables, and the rules that the database keeps whichever route or program writes to them.
+// The history of the database, as the steps that built it. To see which rules it keeps today, read
+// database/rules.stet, and the constraints in the tables below.
 import server/db
 import server/db_rules
 import server/idempotency_sql
+import ./database/retired
+import ./database/rules
 
 pub type Migrations {}
 
@@ -75,17 +78,7 @@ pub Migrations is db.Schema {
         """,
     ),
 
-    // A foreign key on all three columns could say this, but Postgres then searches the whole
-    // thread for each row that's deleted.
-    db_rules.on_insert(
-      "reply_is_in_its_parents_thread",
-      "entry",
-      """
-        new.parent_id is null or (
-          select parent.notebook_id = new.notebook_id and parent.thread_id = new.thread_id
-          from entry parent where parent.id = new.parent_id)
-        """,
-    ),
+    rules.reply_is_in_its_parents_thread,
 
     // A hold with no entry covers the whole notebook. Its record outlasts its entry, so those ids
     // aren't foreign keys.
@@ -108,136 +101,23 @@ pub Migrations is db.Schema {
         """,
     ),
 
-    // These repeat retention.stet's rules in other words, so that a mistake in either place is
-    // refused instead of saved.
-    db_rules.on_delete(
-      "kept_is_never_deleted",
-      "entry",
-      "not old.is_kept_by_mentor and not old.is_kept_by_young_person",
-    ),
-    db_rules.on_delete(
-      "held_is_never_deleted",
-      "entry",
-      """
-        not exists (select 1 from hold
-          where hold.notebook_id = old.notebook_id and hold.released_at is null
-            and (hold.thread_id is null or hold.thread_id = old.thread_id))
-        """,
-    ),
-    db_rules.on_update(
-      "held_is_never_erased",
-      "entry",
-      """
-        new.text is not null or old.text is null or not exists (select 1 from hold
-          where hold.notebook_id = old.notebook_id and hold.released_at is null
-            and (hold.thread_id is null or hold.thread_id = old.thread_id))
-        """,
-    ),
-    db_rules.on_update(
-      "sides_are_removed_singly_for_good",
-      "entry",
-      """
-        new.is_kept_by_mentor <= old.is_kept_by_mentor
-        and new.is_kept_by_young_person <= old.is_kept_by_young_person
-        and (new.is_kept_by_mentor = old.is_kept_by_mentor
-          or new.is_kept_by_young_person = old.is_kept_by_young_person)
-        """,
-    ),
-    db_rules.on_update(
-      "words_are_never_rewritten",
-      "entry",
-      "new.text is null or new.text = old.text",
-    ),
-    db_rules.always(
-      "entry_has_a_reason",
-      "entry",
-      """
-        is_kept_by_mentor or is_kept_by_young_person
-        or (text is null and exists (select 1 from entry reply where reply.parent_id = entry.id))
-        or exists (select 1 from hold
-          where hold.notebook_id = entry.notebook_id and hold.released_at is null
-            and (hold.thread_id is null or hold.thread_id = entry.thread_id))
-        """,
-    ),
-    db_rules.on_insert(
-      "only_own_kept_goals_are_carried",
-      "entry",
-      """
-        new.carried_from is null or exists (
-          select 1 from entry original
-          join notebook earlier on earlier.id = original.notebook_id
-          join notebook later on later.young_person_id = earlier.young_person_id
-          where original.id = new.carried_from and later.id = new.notebook_id
-            and original.kind = 'goal' and original.is_kept_by_young_person
-            and original.text = new.text and earlier.ended_at is not null
-            and new.author_id = later.young_person_id)
-        """,
-    ),
+    rules.kept_is_never_deleted,
+    rules.held_is_never_deleted,
+    retired.held_is_never_erased,
+    rules.sides_are_removed_singly_for_good,
+    rules.words_are_never_rewritten,
+    retired.entry_has_a_reason,
+    rules.only_own_kept_goals_are_carried,
+    rules.hold_is_never_deleted,
+    rules.hold_is_only_released_once,
+    rules.ended_match_stays_ended,
+    rules.choice_follows_the_end_and_is_final,
+    rules.match_keeps_its_two_people,
+    rules.entry_is_never_moved_or_relabeled,
 
-    // A hold's record is evidence, so all that can ever happen to it is one release.
-    db_rules.on_delete("hold_is_never_deleted", "hold", "false"),
-    db_rules.on_update(
-      "hold_is_only_released_once",
-      "hold",
-      """
-        old.released_at is null
-        and new.id = old.id and new.notebook_id = old.notebook_id and new.reason = old.reason
-        and new.entry_id is not distinct from old.entry_id
-        and new.thread_id is not distinct from old.thread_id
-        and new.placed_by = old.placed_by and new.placed_at = old.placed_at
-        """,
-    ),
-
-    // A match only goes forward: it's active, it ends, and then each person chooses.
-    db_rules.on_update(
-      "ended_match_stays_ended",
-      "notebook",
-      "old.ended_at is null or new.ended_at = old.ended_at",
-    ),
-    db_rules.on_update(
-      "choice_follows_the_end_and_is_final",
-      "notebook",
-      """
-        new.has_mentor_chosen >= old.has_mentor_chosen
-        and new.has_young_person_chosen >= old.has_young_person_chosen
-        and (new.ended_at is not null or not (new.has_mentor_chosen or new.has_young_person_chosen))
-        """,
-    ),
-
-    // Without these, an update could give a new mentor the last one's notes, or take an entry out
-    // from under a hold, and break none of the rules above.
-    db_rules.on_update(
-      "match_keeps_its_two_people",
-      "notebook",
-      "new.mentor_id = old.mentor_id and new.young_person_id = old.young_person_id",
-    ),
-    db_rules.on_update(
-      "entry_is_never_moved_or_relabeled",
-      "entry",
-      """
-        new.id = old.id and new.notebook_id = old.notebook_id
-        and new.parent_id is not distinct from old.parent_id
-        and new.top_id is not distinct from old.top_id
-        and (new.text is null or (
-          new.kind = old.kind and new.author_id = old.author_id and new.written_at = old.written_at
-          and new.carried_from is not distinct from old.carried_from))
-        """,
-    ),
-
-    // Whatever takes a side has to say who asked. The value that an earlier removal left is the
-    // other person's, so a statement that doesn't say is refused, as an older build's would be.
+    // This column says who asked for an entry's latest removal.
     db.step("add_entry_last_removed_by", "alter table entry add column last_removed_by bigint"),
-    db_rules.on_update(
-      "side_is_only_removed_by_its_owner",
-      "entry",
-      """
-        exists (select 1 from notebook where notebook.id = old.notebook_id
-          and (new.is_kept_by_mentor = old.is_kept_by_mentor
-            or new.last_removed_by = notebook.mentor_id)
-          and (new.is_kept_by_young_person = old.is_kept_by_young_person
-            or new.last_removed_by = notebook.young_person_id))
-        """,
-    ).block_rollback(),
+    retired.side_is_only_removed_by_its_owner,
 
     // Ids from one shared counter would tell a new mentor how much was written in other notebooks.
     // So each notebook reserves enough ids for both quotas, and hands them out by its own count.
@@ -261,42 +141,10 @@ pub Migrations is db.Schema {
       "alter table notebook alter column first_entry_id set not null",
     ),
 
-    // These are one rule, since each rule that reads the notebook adds to the time of every write.
-    db_rules.on_insert(
-      "new_entry_fits_an_active_match",
-      "entry",
-      """
-        new.is_kept_by_mentor and new.is_kept_by_young_person and new.last_removed_by is null
-        and exists (select 1 from notebook where notebook.id = new.notebook_id
-          and notebook.ended_at is null
-          and new.author_id in (notebook.mentor_id, notebook.young_person_id)
-          and new.id - notebook.first_entry_id between 0 and 9999)
-        """,
-    ),
-
-    // A rule that reads other rows sets aside each column that it names until the commit, so it
-    // mustn't name `text`. By whole_or_empty, `kind` is null just when `text` is.
-    db_rules.always(
-      "entry_is_kept_held_or_needed",
-      "entry",
-      """
-        is_kept_by_mentor or is_kept_by_young_person
-        or (kind is null and exists (select 1 from entry reply where reply.parent_id = entry.id))
-        or exists (select 1 from hold
-          where hold.notebook_id = entry.notebook_id and hold.released_at is null
-            and (hold.thread_id is null or hold.thread_id = entry.thread_id))
-        """,
-    ),
+    rules.new_entry_fits_an_active_match,
+    rules.entry_is_kept_held_or_needed,
     db_rules.drop("entry_has_a_reason"),
-    db_rules.on_update(
-      "held_is_never_emptied",
-      "entry",
-      """
-        new.kind is not null or old.kind is null or not exists (select 1 from hold
-          where hold.notebook_id = old.notebook_id and hold.released_at is null
-            and (hold.thread_id is null or hold.thread_id = old.thread_id))
-        """,
-    ),
+    rules.held_is_never_emptied,
     db_rules.drop("held_is_never_erased"),
 
     // A notice gives the mentor a time to choose by. A lapse is the coordinator's choosing for
@@ -313,38 +161,9 @@ pub Migrations is db.Schema {
           add constraint lapse_is_whole check ((lapsed_by is null) = (lapsed_at is null))
         """,
     ),
-    db_rules.on_update(
-      "notice_is_given_once_after_the_end",
-      "notebook",
-      """
-        (new.notice_given_by is not distinct from old.notice_given_by
-          and new.notice_due_at is not distinct from old.notice_due_at)
-        or (old.notice_due_at is null and old.ended_at is not null and not old.has_mentor_chosen
-          and new.notice_given_by = old.coordinator_id)
-        """,
-    ),
-    db_rules.on_update(
-      "lapse_follows_the_whole_notice",
-      "notebook",
-      """
-        (new.lapsed_by is not distinct from old.lapsed_by
-          and new.lapsed_at is not distinct from old.lapsed_at)
-        or (not old.has_mentor_chosen and new.has_mentor_chosen
-          and new.lapsed_by = old.coordinator_id
-          and new.lapsed_at between old.notice_due_at and clock_timestamp())
-        """,
-    ),
-    db_rules.on_update(
-      "side_is_removed_by_its_owner_or_lapses",
-      "entry",
-      """
-        exists (select 1 from notebook where notebook.id = old.notebook_id
-          and (new.is_kept_by_mentor = old.is_kept_by_mentor
-            or new.last_removed_by in (notebook.mentor_id, notebook.lapsed_by))
-          and (new.is_kept_by_young_person = old.is_kept_by_young_person
-            or new.last_removed_by = notebook.young_person_id))
-        """,
-    ),
+    rules.notice_is_given_once_after_the_end,
+    rules.lapse_follows_the_whole_notice,
+    rules.side_is_removed_by_its_owner_or_lapses,
     db_rules.drop("side_is_only_removed_by_its_owner"),
 
     // A sample of entries' words in pg_stats would outlast them. The first statement stops the
@@ -404,7 +223,7 @@ pub Migrations is db.Schema {
           execute function record_handover()
         """,
     ),
-    db_rules.on_update("handover_is_never_changed", "handover", "false"),
-    db_rules.on_delete("handover_is_never_deleted", "handover", "false"),
+    rules.handover_is_never_changed,
+    rules.handover_is_never_deleted,
   ]
 }

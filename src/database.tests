@@ -17,6 +17,20 @@ fn refusal(statement: sql.Statement) -> Text {
 // The last of the ids that a notebook reserves.
 fn unused_id(notebook_id: Int) -> Int { notebook_id * 10_000 }
 
+const rules_file: Str = embed "database/rules.stet"
+
+test "database/rules.stet has just the rules that are in force" {
+  scene.with_server(() => {
+    listed = rules_file.lines().filter_map(line => line.strip_prefix("pub const ")?.cut(' ').0)
+    in_force = test_db.rows("""
+      select distinct substring(tgname from '^st_rule_(.*)_[0-9]+$') from pg_trigger
+      where tgname ~ '^st_rule_' order by 1
+      """)
+
+    expect in_force.map(row => row[0] else "") == listed.sorted()
+  })
+}
+
 test "the database protects an entry that one person keeps" {
   with_match((_, mo, _) => {
     mo.remove(mo.note("met"))
