@@ -34,7 +34,6 @@
 
 - An entry or a hold's reason has up to 10,000 characters, counted as code points. Each person may
   write 5,000 entries in a notebook, counting carried goals and those since removed.
-- A thread is a goal or a note with all the replies under it.
 - Removing an entry doesn't remove the replies to it. Nobody can reply to an entry that they've
   removed.
 - A placeholder has only its id and its parent's.

@@ -1,18 +1,14 @@
 #!/usr/bin/env python3
 """Backs up and restores with README.md's own commands, which have to end every stored token."""
 import os
-import pathlib
 import subprocess
 
-from service import ADMIN, call, new_match, note, psql, serving
-
-README = (pathlib.Path(__file__).resolve().parent.parent / "README.md").read_text()
+from service import ADMIN, call, new_match, note, psql, readme_commands, serving
 
 
 def follow(heading):
-    commands = README.split(f"### {heading}\n")[1].split("```sh\n")[1].split("```")[0]
     env = {**os.environ, "RESTORED_URL": os.environ["DATABASE_URL"]}
-    subprocess.run(["sh", "-ec", commands], env=env, check=True)
+    subprocess.run(["sh", "-ec", readme_commands(heading)], env=env, check=True)
 
 
 # slow/older_backup.sh has an earlier build make the backup.

@@ -3,6 +3,7 @@ import contextlib
 import http.client
 import json
 import os
+import pathlib
 import re
 import secrets
 import subprocess
@@ -62,6 +63,13 @@ def serving(program=os.environ["PROGRAM"], **settings):
     finally:
         server.terminate()
         server.wait()
+
+
+def readme_commands(heading):
+    """Returns the shell commands in that section of README.md."""
+    readme = (pathlib.Path(__file__).resolve().parent.parent / "README.md").read_text("utf-8")
+    section = readme.split(f"### {heading}\n")[1].split("\n##")[0]
+    return "".join(re.findall(r"```sh\n(.*?)```", section, re.DOTALL))
 
 
 def psql():
