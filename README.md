@@ -304,9 +304,9 @@ and its tables' constraints.
 
 ## Known limits
 
-The slowest request on a full notebook, which is a choice or a lapse, takes about 2 s. With words
-that don't compress, that was 5 s when measured by hand. Also by hand, a worklist of 100 notebooks
-of 10,000 short entries took 0.3 s.
+The slowest request on a full notebook, which is a choice or a lapse, takes up to about 2 s. It
+varies from run to run, and was 1.2 s at best. With words that don't compress, it was 5 s when
+measured by hand. Also by hand, a worklist of 100 notebooks of 10,000 short entries took 0.3 s.
 
 The time that a reply takes can tell a participant whether what they removed still exists, and so
 hint at a hold or at what the other keeps.

@@ -29,7 +29,8 @@ fn start_match(coordinator: WritingCoordinator, edit tx: Tx, new: NewMatch) -> C
   accounts.check_role(edit tx, caller, "young_person_id", new.young_person_id, :young_person)
 
   added = tx.execute_one<Added>("""
-    insert into {access.notebooks_to_start(coordinator)} (mentor_id, young_person_id, coordinator_id)
+    insert into {access.notebooks_to_start(coordinator)}
+      (mentor_id, young_person_id, coordinator_id)
     values ({new.mentor_id}, {new.young_person_id}, {coordinator.id()})
     on conflict do nothing returning id
     """)

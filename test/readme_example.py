@@ -16,4 +16,5 @@ shown = re.findall(r"#> (.*)", commands)
 assert len(replies) == len(shown) > 0, printed
 for reply, expected in zip(replies, shown):
     # A gap has no braces in it, so it can't hide a whole entry.
-    assert re.fullmatch("[^{}]*".join(map(re.escape, expected.split("…"))), reply), (expected, reply)
+    pattern = "[^{}]*".join(map(re.escape, expected.split("…")))
+    assert re.fullmatch(pattern, reply), (expected, reply)

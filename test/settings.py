@@ -1,5 +1,5 @@
 #!/usr/bin/env python3
-"""Starts the built server with settings that it has to refuse, and with the shortest admin token."""
+"""Starts the built server with settings that it must refuse, and with the shortest admin token."""
 import os
 import subprocess
 
